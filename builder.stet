@@ -1,0 +1,80 @@
+// Gathers weighted paths into a tree.
+
+part of calltree
+
+// The grand total would be more than the largest Int.
+pub data TooHeavy {}
+
+TooHeavy is Shown {
+  fn text(self) -> Text { "the total weight would be more than {Int.max_value()}" }
+}
+
+// Its memory grows with the number of distinct paths, and not with how often they're added.
+pub type Builder<L: Key + Ordered + Copy + Owned> {
+  table: PathTable<L>,
+  weights: List<Weight>,  // Each path's self weight, by its number in the table.
+  pub readonly total: Weight,
+}
+  claim @weights.size == @table.size() and @total == @weights.sum()
+
+pub fn Builder.new() -> Builder<L> {
+  claim result.total == 0
+
+  Builder { table: PathTable.new(), weights: [0], total: 0 }
+}
+
+// Adds to the self weight of a path, whose outermost label comes first. The path and its prefixes
+// get nodes even if the weight is 0. The empty path is the root's.
+pub fn Builder.add(edit self, path: [L], weight: Weight) fails TooHeavy {
+  claim fails == (old @total + weight > Int.max_value())
+  claim if succeeds { @total == old @total + weight } else { identical(self, old self) }
+
+  if not @has_room_for(weight) { fail TooHeavy {} }
+  var at: Size = root
+  for label in path {
+    invariant @total == old @total
+
+    at = @extend(at, label)
+  }
+
+  @credit(at, weight)
+}
+
+// Returns the tree of all that's been added so far. More can be added afterward.
+pub fn Builder.tree(self) -> Tree<L> {
+  claim result.total() == @total
+
+  assemble(@table, List<Size>.filled_by(@weights.size, path => path), @weights)
+}
+
+// Builds a tree from pairs of a path and its weight, as `Builder.add` takes them.
+pub fn Tree.of_paths(weighted: [(List<L>, Weight)]) -> Tree<L> fails TooHeavy {
+  claim fails == (weighted.sum(pair => pair.1) > Int.max_value())
+  claim if succeeds { result.total() == weighted.sum(pair => pair.1) }
+
+  var builder = Builder<L>.new()
+  for at, (path, weight) in weighted {
+    invariant builder.total == weighted[..at].sum(pair => pair.1)
+
+    builder.add(path, weight)
+  }
+
+  builder.tree()
+}
+
+fn Builder.has_room_for(self, weight: Weight) -> Bool { weight <= Int.max_value() - @total }
+
+fn Builder.extend(edit self, parent: Size, label: L) -> Size {
+  claim @total == old @total and old @weights.size <= @weights.size and result < @weights.size
+
+  path = @table.extend(parent, label)
+  if @weights.size < @table.size() { @weights.push(0) }
+  path
+}
+
+fn Builder.credit(edit self, path: Size, weight: Weight) {
+  claim @total == old @total + weight and @weights.size == old @weights.size
+
+  @total += weight
+  @weights[path] += weight
+}
