@@ -4,7 +4,7 @@
 
 pub module
 
-part builder
+part builder, walk
 
 import ./internal/paths { PathTable, Shape, root }
 
@@ -48,6 +48,12 @@ pub fn Tree.find(self, path: [L]) -> Node<L>? {
   Node { tree: self, at }
 }
 
+fn Tree.node(self, at: Size) -> Node<L> {
+  require at < @size()
+
+  Node { tree: self, at }
+}
+
 // One path of a tree. It borrows the tree, and is cheap to copy.
 pub type Node<L: Key + Ordered + Copy + Owned> { tree: read Tree<L>, at: Size }
   claim @at < @tree.size()
@@ -61,6 +67,29 @@ pub fn Node.total(self) -> Weight { @tree.totals[@at] }
 // Returns the last label of the path, or none for the root.
 pub fn Node.label(self) -> read L? {
   if @at == root { none } else { @tree.shape.label(@at) }
+}
+
+// Returns none for the root.
+pub fn Node.parent(self) -> Node<L>? {
+  if @at == root { none } else { Node { tree: @tree, at: @tree.shape.parent(@at) } }
+}
+
+// Returns the labels that lead to this node, outermost first.
+pub fn Node.path(self) -> List<L> {
+  var path = List<L>(), at = @at
+  while at != root {
+    decreases at
+
+    path.push(@tree.shape.label(at))
+    at = @tree.shape.parent(at)
+  }
+
+  path.reverse()
+  path
+}
+
+pub fn Node.is_leaf(self) -> Bool {
+  @tree.shape.first_child[@at] == @tree.shape.first_child[@at + 1]
 }
 
 // Returns the children in the order of their labels.

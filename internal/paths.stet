@@ -44,6 +44,7 @@ pub type Shape<L: Key + Ordered + Copy + Owned> {
   pub readonly first_child: List<Size>,
 }
   claim @steps.size >= 1 and splits_into_runs(@first_child, @steps.size)
+  claim every node in 1..@steps.size { @steps[node].parent < node }
 
 Shape is Equal
 
@@ -110,6 +111,7 @@ pub fn Shape.size(self) -> Size { @steps.size }
 // This and `label` aren't for the root, which has neither.
 pub fn Shape.parent(self, node: Size) -> Size {
   require node != root
+  claim result < node
 
   @steps[node].parent
 }
@@ -124,4 +126,42 @@ pub fn Shape.child(self, parent: Size, label: L) -> Size? {
   (first, end) = (@first_child[parent], @first_child[parent + 1])
   node = first + @steps[first..end].partition_point(step => @labels[step.label] < label)
   if node < end and @label(node) == label { node } else { none }
+}
+
+// The root's depth is 0.
+pub data Visit { node: Size, depth: Size }
+
+// Lists each node before its descendants. Siblings go by `key`, lowest first, and then by label.
+pub fn Shape.depth_first(self, key: fn(Size) -> Int) -> List<Visit> {
+  var visits = List<Visit>(), pending: List<Visit> = [Visit { node: root, depth: 0 }]
+  for _ in 0..@size() {
+    visit = pending.pop() else panic("every node can be reached from the root")
+    visits.push(visit)
+    waiting = pending.size
+    for node in @first_child[visit.node]..@first_child[visit.node + 1] {
+      pending.push(Visit { node, depth: visit.depth + 1 })
+    }
+
+    pending[waiting..].sort_by(child => key(child.node))
+    pending[waiting..].reverse()
+  }
+
+  visits
+}
+
+// Calls `visit` with each node's path and number, in the order of `depth_first`.
+pub fn Shape.walk<L: Key + Ordered + Copy + Owned, E>(
+  self,
+  key: fn(Size) -> Int,
+  visit: fn([L], Size) fails E,
+) fails E {
+  var path = List<L>()
+  for next in @depth_first(key) {
+    if next.node != root {
+      path.truncate(next.depth - 1)
+      path.push(@label(next.node))
+    }
+
+    visit(path, next.node)
+  }
 }

@@ -13,6 +13,8 @@ pub fn model_of(samples: [Sample]) -> Model {
   samples.map(sample => (sample.path, Weight(sample.weight)))
 }
 
+pub fn tree_of(samples: [Sample]) -> Tree<Label> { Tree<Label>.of_paths(model_of(samples)) }
+
 pub fn is_prefix(prefix: [Label], path: [Label]) -> Bool { path.first_items(prefix.size) == prefix }
 
 // Returns a row for every prefix of every path, in dictionary order.

@@ -1,0 +1,46 @@
+import calltree { Tree }
+import ./model { Label, Row, Sample, expected_rows, model_of, tree_of }
+
+test "a walk visits each node once, in dictionary order" (samples: List<Sample>) {
+  var visited = List<Row>()
+  tree_of(samples).walk((path, node) => {
+    visited.push(Row { path: copy path, self_weight: node.self_weight(), total: node.total() })
+  })
+
+  expect visited == expected_rows(model_of(samples))
+}
+
+test "a node knows its path and its parent" (samples: List<Sample>) {
+  tree_of(samples).walk((path, node) => {
+    expect node.path() == path and node.is_leaf() == node.children().is_empty()
+    expect (node.parent() is none) == path.is_empty()
+    if node.parent() is some(parent) { expect parent.path() == path[..path.size - 1] }
+  })
+}
+
+test "heaviest first goes by totals at every level, and breaks ties by label" {
+  tree = Tree<Text>.of_paths([(["c"], 4), (["a"], 4), (["b", "x"], 2), (["b", "y"], 3)])
+  var visited = List<Text>()
+  tree.walk((path, _) => visited.push(path.join("/")), :heaviest_first)
+  expect visited == ["", "b", "b/y", "b/x", "a", "c"]
+}
+
+data Found { total: Int }
+
+test "a walk stops at its closure's first failure" {
+  tree = Tree<Int>.of_paths([([1], 5), ([2], 6)])
+  expect tree.walk((_, node) => if node.is_leaf() {
+    fail Found { total: node.total() }
+  }) fails Found { total: 5 }
+}
+
+test "the weighted paths leave out what the others imply" {
+  tree = Tree<Int>.of_paths([([2, 1], 0), ([1, 2], 3), ([1], 0), ([], 1), ([1, 2], 1)])
+  expect tree.weighted_paths() == [([], 1), ([1, 2], 4), ([2, 1], 0)]
+  expect Tree<Int>.of_paths([]).weighted_paths().is_empty()
+}
+
+test "a tree's weighted paths rebuild it" (samples: List<Sample>) {
+  tree = tree_of(samples)
+  expect Tree<Label>.of_paths(tree.weighted_paths()) == tree
+}
