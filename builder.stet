@@ -40,6 +40,21 @@ pub fn Builder.add(edit self, path: [L], weight: Weight) fails TooHeavy {
   @credit(at, weight)
 }
 
+// Adds all of a tree's paths and weights. This is the quick way to merge many trees.
+pub fn Builder.add_tree(edit self, tree: Tree<L>) fails TooHeavy {
+  claim fails == (old @total + tree.total() > Int.max_value())
+  claim if succeeds { @total == old @total + tree.total() } else { identical(self, old self) }
+
+  if not @has_room_for(tree.total()) { fail TooHeavy {} }
+  targets = @table.add_shape(tree.shape)
+  @weights.grow_to(@table.size(), 0)
+  for node, weight in tree.self_weights {
+    invariant @total == old @total + tree.self_weights[..node].sum()
+
+    @credit(targets[node], weight)
+  }
+}
+
 // Returns the tree of all that's been added so far. More can be added afterward.
 pub fn Builder.tree(self) -> Tree<L> {
   claim result.total() == @total
@@ -59,6 +74,17 @@ pub fn Tree.of_paths(weighted: [(List<L>, Weight)]) -> Tree<L> fails TooHeavy {
     builder.add(path, weight)
   }
 
+  builder.tree()
+}
+
+// Returns the tree that the paths of both would have built.
+pub fn Tree.merged(self, other: Tree<L>) -> Tree<L> fails TooHeavy {
+  claim fails == (@total() + other.total() > Int.max_value())
+  claim if succeeds { result.total() == @total() + other.total() }
+
+  var builder = Builder<L>.new()
+  builder.add_tree(self)
+  builder.add_tree(other)
   builder.tree()
 }
 

@@ -35,6 +35,18 @@ pub fn PathTable.extend(edit self, parent: Size, label: L) -> Size {
   path
 }
 
+// Adds all of a shape's paths, and returns each node's number in this table.
+pub fn PathTable.add_shape(edit self, shape: Shape<L>) -> List<Size> {
+  claim result.size == shape.size() and old @size() <= @size()
+
+  var paths: List<Size> = [root]
+  for node in 1..shape.size() {
+    paths.push(@extend(paths[shape.parent(node)], shape.label(node)))
+  }
+
+  paths
+}
+
 // A set of paths as numbered nodes, level by level, with siblings in the order of their labels. So
 // the same paths always have the same Shape, and a parent comes before its children.
 pub type Shape<L: Key + Ordered + Copy + Owned> {
