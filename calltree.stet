@@ -1,10 +1,11 @@
 // Summarises nested events or weighted paths as a tree of self and total weights.
 //
-// A Builder gathers weighted paths into a Tree, which has one node for each distinct path.
+// A Builder gathers weighted paths into a Tree, which has one node for each distinct path. A
+// Recorder does the same for begin and end events.
 
 pub module
 
-part builder, walk
+part builder, recorder, walk
 
 import ./internal/paths { PathTable, Shape, root }
 
