@@ -5,7 +5,7 @@
 
 pub module
 
-part builder, recorder, walk
+part builder, recorder, reshape, walk
 
 import ./internal/paths { PathTable, Shape, root }
 

@@ -140,6 +140,13 @@ pub fn Shape.child(self, parent: Size, label: L) -> Size? {
   if node < end and @label(node) == label { node } else { none }
 }
 
+// Counts the nodes whose paths have at most `depth` labels. They're the ones that come first.
+pub fn Shape.size_to_depth(self, depth: Size) -> Size {
+  var size: Size = 1
+  for _ in 0..min(depth, @size()) { size = @first_child[size] }
+  size
+}
+
 // The root's depth is 0.
 pub data Visit { node: Size, depth: Size }
 

@@ -31,6 +31,12 @@ pub fn expected_rows(model: Model) -> List<Row> {
   })
 }
 
+// Returns the rows of the tree in which each node's self weight has gone to `rewrite` of its path.
+pub fn rewritten_rows(samples: [Sample], rewrite: fn([Label]) -> List<Label>) -> List<Row> {
+  before = expected_rows(model_of(samples))
+  expected_rows(before.map(row => (rewrite(row.path), Weight(row.self_weight))))
+}
+
 // Returns what a caller finds by following `children` from the root.
 pub fn rows(tree: Tree<Label>) -> List<Row> { rows_below(tree.root(), []) }
 

@@ -1,0 +1,38 @@
+// Makes new trees from a tree. Each operation only chooses a new path for each node, and `assemble`
+// moves the self weights there, so none of them can lose any weight.
+
+part of calltree
+
+// Removes each node whose total is less than `min_total`, as `pruned_where` does.
+pub fn Tree.pruned(self, min_total: Weight) -> Tree<L> {
+  claim result.total() == @total()
+
+  @pruned_where(node => node.total() < min_total)
+}
+
+// Removes each node whose path has more than `depth` labels, as `pruned_where` does.
+pub fn Tree.pruned_to_depth(self, depth: Size) -> Tree<L> {
+  claim result.total() == @total()
+
+  kept = @shape.size_to_depth(depth)
+  @pruned_where(node => node.at >= kept)
+}
+
+// Removes each node that `should_prune` picks, with all that's below it, and adds its total to its
+// parent's self weight. So the nodes that survive keep their totals. `should_prune` isn't asked
+// about the root, which always survives, or about a node whose parent has gone.
+pub fn Tree.pruned_where(self, should_prune: fn(Node<L>) -> Bool) -> Tree<L> {
+  claim result.total() == @total()
+
+  var table = PathTable<L>.new(), targets: List<Size> = [root], survives: List<Bool> = [true]
+  for at in 1..@size() {
+    parent = @shape.parent(at)
+    is_kept = survives[parent] and not should_prune(@node(at))
+    survives.push(is_kept)
+    targets.push(
+      if is_kept { table.extend(targets[parent], @shape.label(at)) } else { targets[parent] }
+    )
+  }
+
+  assemble(table, targets, @self_weights)
+}

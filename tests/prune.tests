@@ -1,0 +1,56 @@
+import calltree { Tree }
+import ./model { Label, Sample, is_prefix, rewritten_rows, rows, tree_of }
+
+fn spending() -> Tree<Text> {
+  Tree<Text>.of_paths([(["food", "bread"], 5), (["food", "salt", "sea"], 4), (["gum"], 1)])
+}
+
+test "pruned weight goes to the surviving parent, and a node at the threshold stays" {
+  expect spending().pruned(5).weighted_paths() == [([], 1), (["food"], 4), (["food", "bread"], 5)]
+  expect spending().pruned(0) == spending()
+}
+
+test "the root survives any pruning" {
+  expect spending().pruned(Int.max_value()).weighted_paths() == [([], 10)]
+  expect spending().pruned_to_depth(0).weighted_paths() == [([], 10)]
+  expect spending().pruned_to_depth(1 << 50) == spending()
+}
+
+test "only the children of survivors are asked about" {
+  var asked = List<Text>()
+  _ = spending().pruned_where(node => {
+    asked.push(node.path().join("/"))
+    node.label() == "food"
+  })
+
+  expect asked == ["food", "gum"]
+}
+
+test "pruning by weight cuts each path before its first light node" (
+  samples: List<Sample>,
+  min_total: u8,
+) {
+  expect rows(tree_of(samples).pruned(min_total)) == rewritten_rows(samples, path => {
+    var kept = copy path
+    while not kept.is_empty() and total_under(samples, kept) < min_total { _ = kept.pop() }
+    kept
+  })
+}
+
+fn total_under(samples: [Sample], prefix: [Label]) -> Int {
+  samples.sum(sample => if is_prefix(prefix, sample.path) { Int(sample.weight) } else { 0 })
+}
+
+test "pruning by depth shortens each path" (samples: List<Sample>, depth: u8) {
+  expect rows(tree_of(samples).pruned_to_depth(depth))
+    == rewritten_rows(samples, path => copy path.first_items(depth))
+}
+
+test "pruning a label cuts each path before it, and survivors keep their totals" (
+  samples: List<Sample>,
+  label: Label,
+) {
+  pruned = rows(tree_of(samples).pruned_where(node => node.label() == label))
+  expect pruned == rewritten_rows(samples, path => copy path[..path.find(label) else path.size])
+  for row in pruned { expect row.total == total_under(samples, row.path) }
+}
