@@ -36,3 +36,24 @@ pub fn Tree.pruned_where(self, should_prune: fn(Node<L>) -> Bool) -> Tree<L> {
 
   assemble(table, targets, @self_weights)
 }
+
+// Reverses each path that has a self weight. The top level then has each label's self weight from
+// the whole tree, and below a label are those that lead to it. Paths with no weight are left out.
+// It takes a step for each label of each reversed path, so collapse very deep recursion first.
+pub fn Tree.inverted(self) -> Tree<L> {
+  claim result.total() == @total()
+
+  var table = PathTable<L>.new(), targets = List<Size>.filled(@size(), root)
+  for node, weight in @self_weights {
+    if weight == 0 { continue }
+    var at = node
+    while at != root {
+      decreases at
+
+      targets[node] = table.extend(targets[node], @shape.label(at))
+      at = @shape.parent(at)
+    }
+  }
+
+  assemble(table, targets, @self_weights)
+}

@@ -1,0 +1,26 @@
+import calltree { Tree }
+import ./model { Sample, expected_rows, model_of, rows, tree_of }
+
+test "an inverted tree shows who leads to each label" {
+  tree = Tree<Text>.of_paths([
+    (["main", "parse", "alloc"], 3),
+    (["main", "draw", "alloc"], 4),
+    (["main", "draw"], 2),
+    (["main", "idle"], 0),
+    ([], 1),
+  ])
+
+  inverted = tree.inverted()
+  expect inverted.root().children().map(child => (child.path(), child.total()))
+    == [(["alloc"], 7), (["draw"], 2)]
+  expect inverted.find(["alloc", "draw"])?.total() == 4
+  expect inverted.root().self_weight() == 1 and inverted.total() == 10
+}
+
+test "inverting reverses the weighted paths, and twice restores them" (samples: List<Sample>) {
+  weighted = samples.filter(sample => sample.weight > 0)
+  backward = weighted.map(sample => Sample { ..sample, path: sample.path.reversed() })
+  inverted = tree_of(samples).inverted()
+  expect rows(inverted) == expected_rows(model_of(backward))
+  expect inverted.inverted() == tree_of(weighted)
+}
