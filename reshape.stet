@@ -1,5 +1,5 @@
-// Makes new trees from a tree. Each operation only chooses a new path for each node, and `assemble`
-// moves the self weights there, so none of them can lose any weight.
+// Makes new trees from a tree. Each operation chooses a new path for each node, and moves the
+// node's self weight there.
 
 part of calltree
 
@@ -56,4 +56,35 @@ pub fn Tree.inverted(self) -> Tree<L> {
   }
 
   assemble(table, targets, @self_weights)
+}
+
+// Every node's self weight is in exactly one of these trees.
+pub data Focus<L: Key + Ordered + Copy + Owned> {
+  // The paths that have the label, each starting from its first occurrence.
+  tree: Tree<L>,
+  // The paths that don't have it, unchanged.
+  left_out: Tree<L>,
+}
+
+// Gathers what happens under a label, wherever it's reached from. If it recurs in a path, that
+// path's weight still counts only once.
+pub fn Tree.focused(self, label: L) -> Focus<L> {
+  claim result.tree.total() + result.left_out.total() == @total()
+
+  var inside = Builder<L>.new(), outside = Builder<L>.new()
+  var targets: List<Size> = [root], has_label: List<Bool> = [false]
+  outside.credit(root, @self_weights[root])
+  for at in 1..@size() {
+    invariant inside.total + outside.total == @self_weights[..at].sum()
+
+    parent = @shape.parent(at)
+    is_outermost = not has_label[parent] and @shape.label(at) == label
+    has_label.push(has_label[parent] or is_outermost)
+    edit side = if has_label[at] { inside } else { outside }
+    target = side.extend(if is_outermost { root } else { targets[parent] }, @shape.label(at))
+    side.credit(target, @self_weights[at])
+    targets.push(target)
+  }
+
+  Focus { tree: inside.tree(), left_out: outside.tree() }
 }

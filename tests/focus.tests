@@ -1,0 +1,43 @@
+import calltree { Tree }
+import ./model { Label, Model, Sample, expected_rows, model_of, rows, tree_of }
+
+fn profile() -> Tree<Text> {
+  Tree<Text>.of_paths([
+    (["main"], 1),
+    (["main", "parse", "sort"], 2),
+    (["main", "draw", "sort"], 3),
+    (["main", "draw", "sort", "sort", "swap"], 4),
+    (["main", "draw"], 5),
+  ])
+}
+
+test "a focus joins a label's occurrences, counts recursion once and reports the rest" {
+  focus = profile().focused("sort")
+  expect focus.tree.weighted_paths() == [(["sort"], 5), (["sort", "sort", "swap"], 4)]
+  expect focus.left_out.weighted_paths()
+    == [(["main"], 1), (["main", "draw"], 5), (["main", "parse"], 0)]
+}
+
+test "a focus on an absent label leaves everything out" {
+  focus = profile().focused("print")
+  expect focus.tree.size() == 1 and focus.tree.total() == 0 and focus.left_out == profile()
+}
+
+test "a focus splits the paths by whether they have the label" (
+  samples: List<Sample>,
+  label: Label,
+) {
+  var inside = Model(), outside = Model()
+  for (path, weight) in model_of(samples) {
+    if path.find(label) is some(first) {
+      inside.push((copy path[first..], weight))
+      outside.push((copy path[..first], 0))
+    } else {
+      outside.push((path, weight))
+    }
+  }
+
+  focus = tree_of(samples).focused(label)
+  expect rows(focus.tree) == expected_rows(inside)
+  expect rows(focus.left_out) == expected_rows(outside)
+}
