@@ -7,6 +7,7 @@ pub module
 
 part builder, recorder, reshape, walk
 
+import ./internal/loops
 import ./internal/paths { PathTable, Shape, root }
 
 pub type Weight = Int where it >= 0

@@ -88,3 +88,44 @@ pub fn Tree.focused(self, label: L) -> Focus<L> {
 
   Focus { tree: inside.tree(), left_out: outside.tree() }
 }
+
+// Folds all recursion, direct or not, so that no path has a label twice. Each path is read from its
+// start, and is cut back whenever a label recurs. So `a b a c` becomes `a c`, and `a b a b` becomes
+// `a b`. Self weight always stays with the label that had it.
+pub fn Tree.collapsed(self) -> Tree<L> {
+  claim result.total() == @total()
+
+  starts = loops.loop_starts(@shape)
+  @folded(at => starts[at])
+}
+
+// Folds only a label that follows itself. So `a a b a` becomes `a b a`.
+pub fn Tree.collapsed_direct(self) -> Tree<L> {
+  claim result.total() == @total()
+
+  @folded(at => {
+    parent = @shape.parent(at)
+    if parent != root and @shape.label_number(parent) == @shape.label_number(at) {
+      parent
+    } else {
+      at
+    }
+  })
+}
+
+// `into` gives the ancestor that a node becomes part of, or the node itself if it stays.
+fn Tree.folded(self, into: fn(Size) -> Size) -> Tree<L> {
+  claim result.total() == @total()
+
+  var table = PathTable<L>.new(), targets: List<Size> = [root]
+  for at in 1..@size() {
+    ancestor = into(at)
+    if ancestor == at {
+      targets.push(table.extend(targets[@shape.parent(at)], @shape.label(at)))
+    } else {
+      targets.push(targets[ancestor])
+    }
+  }
+
+  assemble(table, targets, @self_weights)
+}

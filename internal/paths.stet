@@ -120,7 +120,7 @@ fn link_siblings(steps: [Step], ranks: [Size]) -> Siblings {
 
 pub fn Shape.size(self) -> Size { @steps.size }
 
-// This and `label` aren't for the root, which has neither.
+// The root has no parent and no label.
 pub fn Shape.parent(self, node: Size) -> Size {
   require node != root
   claim result < node
@@ -132,6 +132,13 @@ pub fn Shape.label(self, node: Size) -> read L {
   require node != root
 
   @labels[@steps[node].label]
+}
+
+// Returns a number below the shape's size, which two nodes share exactly if their labels are equal.
+pub fn Shape.label_number(self, node: Size) -> Size {
+  require node != root
+
+  @steps[node].label
 }
 
 pub fn Shape.child(self, parent: Size, label: L) -> Size? {

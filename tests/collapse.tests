@@ -1,0 +1,64 @@
+import calltree { Tree }
+import ./model { Label, Sample, rewritten_rows, rows, tree_of }
+
+fn collapse(path: Str) -> Text {
+  tree = Tree<Char>.of_paths([(path.char_list(), 1)]).collapsed()
+  weighted = tree.weighted_paths().filter(((_, weight)) => weight > 0)
+  weighted[0].0.map(label => "{label}").join("")
+}
+
+expect collapse("aaab") == "ab" and collapse("abac") == "ac" and collapse("abab") == "ab"
+
+// The first b is cut out with its loop, so the second isn't a recurrence.
+expect collapse("abacb") == "acb" and collapse("abcad") == "ad"
+
+test "a direct collapse leaves mutual recursion alone" {
+  tree = Tree<Char>.of_paths([("aaba".char_list(), 2), ("aba".char_list(), 3)])
+  expect tree.collapsed_direct().weighted_paths() == [("aba".char_list(), 5)]
+}
+
+fn without_loops(path: [Label]) -> List<Label> {
+  var kept = List<Label>()
+  for label in path {
+    if kept.find(label) is some(first) { kept.truncate(first) }
+    kept.push(label)
+  }
+
+  kept
+}
+
+test "collapsing cuts the loops out of each path" (samples: List<Sample>) {
+  expect rows(tree_of(samples).collapsed()) == rewritten_rows(samples, without_loops)
+}
+
+// Random paths seldom branch below a loop, where one branch could disturb the next.
+test "collapsing is right for the tree of every path of up to five labels" {
+  var samples = [Sample { path: [], weight: 1 }].list()
+  for at in 0..341 {
+    for label in 0..4 {
+      samples.push(Sample {
+        path: samples[at].path + [Label(label)],
+        weight: u8(1 + samples.size % 251),
+      })
+    }
+  }
+
+  expect rows(tree_of(samples).collapsed()) == rewritten_rows(samples, without_loops)
+}
+
+test "no label recurs afterward, and each keeps its self weight" (samples: List<Sample>) {
+  collapsed = rows(tree_of(samples).collapsed())
+  for label in 0..4 {
+    expect collapsed.all(row => row.path.count(other => other == label) <= 1)
+    expect collapsed.filter(row => row.path.last() == Label(label)).sum(row => row.self_weight)
+      == samples.filter(one => one.path.last() == Label(label)).sum(one => Int(one.weight))
+  }
+}
+
+test "a direct collapse removes each path's repeats" (samples: List<Sample>) {
+  expect rows(tree_of(samples).collapsed_direct()) == rewritten_rows(samples, path => {
+    var kept = copy path
+    kept.dedup()
+    kept
+  })
+}
