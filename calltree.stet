@@ -5,7 +5,7 @@
 
 pub module
 
-part builder, recorder, reshape, walk
+part builder, compare, recorder, reshape, walk
 
 import ./internal/loops
 import ./internal/paths { PathTable, Shape, root }

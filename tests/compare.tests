@@ -1,0 +1,47 @@
+import calltree { Change, Tree, Weights }
+import ./model { Label, Row, Sample, expected_rows, model_of, tree_of }
+
+test "a comparison shows what grew, went and came" {
+  before = Tree<Text>.of_paths([(["food"], 2), (["food", "tea"], 3), (["rent"], 0)])
+  after = Tree<Text>.of_paths([(["food", "tea"], 9), (["bus"], 1)])
+  changes = before.compare(after)
+  expect changes.map(
+    ((path, change)) => (path.join("/"), change.self_change(), change.total_change())
+  ) == [("", 0, 5), ("bus", 1, 1), ("food", -2, 4), ("food/tea", 6, 6), ("rent", 0, 0)]
+  expect changes[4].1 == Change { before: Weights { self_weight: 0, total: 0 }, after: none }
+}
+
+test "the heaviest trees can be compared, though they couldn't be merged" {
+  before = Tree<Int>.of_paths([([1], Int.max_value())])
+  after = Tree<Int>.of_paths([([2], Int.max_value())])
+  expect before.compare(after).map(((_, change)) => change.total_change())
+    == [0, -Int.max_value(), Int.max_value()]
+}
+
+test "each path of either tree appears once, with its weights in both" (
+  a: List<Sample>,
+  b: List<Sample>,
+) {
+  (before, after) = (expected_rows(model_of(a)), expected_rows(model_of(b)))
+  changes = tree_of(a).compare(tree_of(b))
+  expect changes == expected_rows(model_of(a + b)).map(row => {
+    (row.path, Change { before: weights_in(before, row.path), after: weights_in(after, row.path) })
+  })
+
+  expect changes.sum(((_, change)) => change.self_change()) == after[0].total - before[0].total
+}
+
+fn weights_in(rows: [Row], path: [Label]) -> Weights? {
+  row = try rows.first_where(row => row.path == path)
+  Weights { self_weight: row.self_weight, total: row.total }
+}
+
+data Slower { by: Int }
+
+test "a comparison stops at its closure's first failure" {
+  before = Tree<Int>.of_paths([([1], 5), ([2], 5), ([3], 5)])
+  after = Tree<Int>.of_paths([([1], 5), ([2], 7), ([3], 9)])
+  expect before.compare_each(after, (_, change) => {
+    if change.self_change() > 0 { fail Slower { by: change.self_change() } }
+  }) fails Slower { by: 2 }
+}
