@@ -1,0 +1,84 @@
+// Times each operation on large trees of awkward shapes, and checks that no weight is lost.
+
+import calltree { Builder, Recorder, Tree }
+import random
+
+const node_count = 1_000_000
+
+fn timed<T: Owned, E>(name: Str, work: fn() -> T fails E) -> T fails E {
+  start = Clock.monotonic()
+  answer = work()
+  Console.print("  {name.pad_end(18)}{(Clock.monotonic() - start).ms()} ms")
+  answer
+}
+
+// Two million calls among 2,000 functions, each of which calls up to four others.
+fn busy_profile() -> Tree<Text> {
+  names = List.filled_by(2000, number => "server::handlers::function_{number}")
+  var recorder = Recorder<Text>.new(), rng = random.new(1), stack = List<Int>()
+  for time in 0..4 * node_count {
+    if rng.below(24) >= stack.size {
+      callee = ((stack.last() else 0) * 31 + rng.below(4)) % names.size
+      recorder.begin(names[callee], time)
+      stack.push(callee)
+    } else if stack.pop() is some(callee) {
+      recorder.end(names[callee], time)
+    }
+  }
+
+  recorder.tree_at(recorder.latest)
+}
+
+fn wide() -> Tree<Int> {
+  var builder = Builder<Int>.new()
+  for n in 0..node_count { builder.add([n * 7919 % node_count], n % 10) }
+  builder.tree()
+}
+
+// One path, whose second half repeats the labels of its first.
+fn deep() -> Tree<Int> {
+  Tree<Int>.of_paths([(List.filled_by(node_count, n => n % (node_count / 2)), 9)])
+}
+
+// Recursion with weight at every level, which is the worst case for inverting.
+fn recursion() -> Tree<Int> {
+  var recorder = Recorder<Int>.new()
+  for time in 0..5000 { recorder.begin(1, time) }
+  recorder.tree_at(5000)
+}
+
+fn exercise<L: Key + Ordered + Copy + Owned>(tree: Tree<L>) {
+  label = tree.root().children()[0].label() else panic("only the root has no label")
+  focus = timed("focused", () => tree.focused(label))
+  inverted = timed("inverted", () => tree.inverted())
+  totals = [
+    focus.tree.total() + focus.left_out.total(),
+    timed("merged", () => tree.merged(tree)).total() - tree.total(),
+    timed("pruned", () => tree.pruned(5)).total(),
+    inverted.total(),
+    timed("collapsed", () => tree.collapsed()).total(),
+    timed("collapsed_direct", () => tree.collapsed_direct()).total(),
+    timed("walk", () => {
+      var sum = 0
+      tree.walk((_, node) => { sum += node.self_weight() }, :heaviest_first)
+      sum
+    }),
+    timed("compare_each", () => {
+      var sum = focus.tree.total()
+      focus.tree.compare_each(tree, (_, change) => { sum += change.self_change() })
+      sum
+    }),
+  ]
+
+  if totals.any(total => total != tree.total()) { panic("the grand total changed") }
+  Console.print(
+    "  on {tree.size().with_commas()} nodes, which invert to {inverted.size().with_commas()}"
+  )
+}
+
+fn main() {
+  exercise(timed("BUSY PROFILE", busy_profile))
+  exercise(timed("WIDE", wide))
+  exercise(timed("DEEP", deep))
+  exercise(timed("RECURSION", recursion))
+}
