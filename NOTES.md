@@ -17,3 +17,16 @@
 5. Merging trees in any order gives the tree that all their paths would have built.
 6. A comparison shows each path of either tree once, so its changes add up to the whole difference.
 7. A mismatched or backdated event is refused, and changes nothing.
+
+## Other rules that a user would notice
+- A path or a span with no weight still gets its nodes, and they count in `==` and in a comparison.
+- Events may share a time, and times may be negative.
+- An event with several faults is reported as backdated first, then as too heavy, and then as
+  mismatched.
+- Pruning keeps a node whose total equals the threshold. It never removes the root, which takes the
+  weight of pruned top-level nodes.
+- Inverting leaves out paths with no self weight, so a label that only leads to others isn't at the
+  top level. The root's self weight stays on the root.
+- A focus's `left_out` keeps the nodes that led to the label, even if they now have no weight.
+- Siblings with equal totals are walked in the order of their labels.
+- A comparison lists unchanged paths too, and tells a missing path from one that has no weight.
