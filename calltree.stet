@@ -5,6 +5,8 @@
 
 pub module
 
+must terminate
+
 part builder, compare, recorder, reshape, walk
 
 import ./internal/loops

@@ -83,16 +83,18 @@ pub fn PathTable.lay_out(self) -> Layout<L> {
 
   siblings = link_siblings(@steps, ranks)
   var steps: List<Step> = [@steps[root]], paths: List<Size> = [root], first_child: List<Size> = [1]
-  var nodes = List<Size>.filled(@steps.size, root), parent = root
-  while parent < steps.size {
-    invariant first_child.size == parent + 1 and parent <= steps.size
+  var nodes = List<Size>.filled(@steps.size, root)
+  for parent in 0..@steps.size {
+    invariant first_child.size == parent + 1 and parent <= steps.size == paths.size
     invariant first_child[0] == 1 and first_child[parent] == steps.size
     invariant every node in 0..parent {
       node < first_child[node] <= first_child[node + 1] <= steps.size
     }
 
     var path = siblings.first[paths[parent]]
-    while path != root {
+    for _ in 0..siblings.counts[paths[parent]] {
+      invariant parent < steps.size == paths.size and first_child[parent] <= steps.size
+
       nodes[path] = steps.size
       paths.push(path)
       steps.push(Step { parent, label: ranks[@steps[path].label] })
@@ -100,22 +102,28 @@ pub fn PathTable.lay_out(self) -> Layout<L> {
     }
 
     first_child.push(steps.size)
-    parent += 1
   }
 
+  if steps.size != @steps.size { panic("each path has one parent, so it's reached once") }
   Layout { shape: Shape { labels, steps, first_child }, nodes }
 }
 
-// Each path's first child and next sibling. The root is nobody's child, so it stands for none.
-type Siblings { first: List<Size>, next: List<Size> }
+// Each path's first child, next sibling and number of children.
+type Siblings { first: List<Size>, next: List<Size>, counts: List<Size> }
 
 // Links each path's children in the order of their labels' ranks.
 fn link_siblings(steps: [Step], ranks: [Size]) -> Siblings {
   var by_label = List<Size>.filled_by(steps.size - 1, at => at + 1)
   by_label.sort_by_int(path => ranks[steps[path].label])
   var first = List<Size>.filled(steps.size, root), next = List<Size>.filled(steps.size, root)
-  for path in reverse by_label { next[path] = replace(edit first[steps[path].parent], path) }
-  Siblings { first, next }
+  var counts = List<Size>.filled(steps.size, 0)
+  for path in reverse by_label {
+    parent = steps[path].parent
+    next[path] = replace(edit first[parent], path)
+    counts[parent] += 1
+  }
+
+  Siblings { first, next, counts }
 }
 
 pub fn Shape.size(self) -> Size { @steps.size }
