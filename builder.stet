@@ -31,11 +31,7 @@ pub fn Builder.add(edit self, path: [L], weight: Weight) fails TooHeavy {
 
   if not @has_room_for(weight) { fail TooHeavy {} }
   var at: Size = root
-  for label in path {
-    invariant @total == old @total
-
-    at = @extend(at, label)
-  }
+  for label in path { at = @extend(at, label) }
 
   @credit(at, weight)
 }

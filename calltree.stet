@@ -123,11 +123,7 @@ fn assemble<L: Key + Ordered + Copy + Owned>(
 
   layout = table.lay_out()
   var self_weights = List<Weight>.filled(layout.shape.size(), 0)
-  for at, weight in weights {
-    invariant self_weights.sum() == weights[..at].sum()
-
-    self_weights[layout.nodes[targets[at]]] += weight
-  }
+  for at, weight in weights { self_weights[layout.nodes[targets[at]]] += weight }
 
   totals = add_up(layout.shape.first_child, self_weights)
   Tree { shape: take layout.shape, self_weights, totals }

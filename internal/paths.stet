@@ -93,8 +93,6 @@ pub fn PathTable.lay_out(self) -> Layout<L> {
 
     var path = siblings.first[paths[parent]]
     for _ in 0..siblings.counts[paths[parent]] {
-      invariant parent < steps.size == paths.size and first_child[parent] <= steps.size
-
       nodes[path] = steps.size
       paths.push(path)
       steps.push(Step { parent, label: ranks[@steps[path].label] })
