@@ -46,7 +46,7 @@ test "a record can be a label, and its order is the children's order" {
 }
 
 test "a tree has the model's nodes and weights" (samples: List<Sample>, other: List<Label>) {
-  tree = Tree<Label>.of_paths(model_of(samples))
+  tree = Tree<Int>.of_paths(model_of(samples))
   expected = expected_rows(model_of(samples))
   expect rows(tree) == expected and tree.size() == expected.size
   for row in expected { expect tree.find(row.path)?.total() == row.total }
@@ -54,7 +54,7 @@ test "a tree has the model's nodes and weights" (samples: List<Sample>, other: L
 }
 
 test "trees are equal exactly when their rows are" (a: List<Sample>, b: List<Sample>) {
-  (first, second) = (Tree<Label>.of_paths(model_of(a)), Tree<Label>.of_paths(model_of(b)))
+  (first, second) = (Tree<Int>.of_paths(model_of(a)), Tree<Int>.of_paths(model_of(b)))
   expect (first == second) == (rows(first) == rows(second))
-  expect first == Tree<Label>.of_paths(model_of(a).reversed())
+  expect first == Tree<Int>.of_paths(model_of(a).reversed())
 }

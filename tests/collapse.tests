@@ -1,5 +1,7 @@
 import calltree { Tree }
-import ./model { Label, Sample, rewritten_rows, rows, tree_of }
+import ./model {
+  Label, Sample, model_of, rewritten_rows, rows, tree_of, without_loops, without_repeats,
+}
 
 fn collapse(path: Str) -> Text {
   tree = Tree<Char>.of_paths([(path.char_list(), 1)]).collapsed()
@@ -17,18 +19,8 @@ test "a direct collapse leaves mutual recursion alone" {
   expect tree.collapsed_direct().weighted_paths() == [("aba".char_list(), 5)]
 }
 
-fn without_loops(path: [Label]) -> List<Label> {
-  var kept = List<Label>()
-  for label in path {
-    if kept.find(label) is some(first) { kept.truncate(first) }
-    kept.push(label)
-  }
-
-  kept
-}
-
 test "collapsing cuts the loops out of each path" (samples: List<Sample>) {
-  expect rows(tree_of(samples).collapsed()) == rewritten_rows(samples, without_loops)
+  expect rows(tree_of(samples).collapsed()) == rewritten_rows(model_of(samples), without_loops)
 }
 
 // Random paths seldom branch below a loop, where one branch could disturb the next.
@@ -43,22 +35,19 @@ test "collapsing is right for the tree of every path of up to five labels" {
     }
   }
 
-  expect rows(tree_of(samples).collapsed()) == rewritten_rows(samples, without_loops)
+  expect rows(tree_of(samples).collapsed()) == rewritten_rows(model_of(samples), without_loops)
 }
 
 test "no label recurs afterward, and each keeps its self weight" (samples: List<Sample>) {
   collapsed = rows(tree_of(samples).collapsed())
   for label in 0..4 {
     expect collapsed.all(row => row.path.count(other => other == label) <= 1)
-    expect collapsed.filter(row => row.path.last() == Label(label)).sum(row => row.self_weight)
+    expect collapsed.filter(row => row.path.last() == label).sum(row => row.self_weight)
       == samples.filter(one => one.path.last() == Label(label)).sum(one => Int(one.weight))
   }
 }
 
 test "a direct collapse removes each path's repeats" (samples: List<Sample>) {
-  expect rows(tree_of(samples).collapsed_direct()) == rewritten_rows(samples, path => {
-    var kept = copy path
-    kept.dedup()
-    kept
-  })
+  expect rows(tree_of(samples).collapsed_direct())
+    == rewritten_rows(model_of(samples), without_repeats)
 }

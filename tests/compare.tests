@@ -1,5 +1,5 @@
 import calltree { Change, Tree, Weights }
-import ./model { Label, Row, Sample, expected_rows, model_of, tree_of }
+import ./model { Sample, expected_changes, model_of, total_under, tree_of }
 
 test "a comparison shows what grew, went and came" {
   before = Tree<Text>.of_paths([(["food"], 2), (["food", "tea"], 3), (["rent"], 0)])
@@ -22,18 +22,10 @@ test "each path of either tree appears once, with its weights in both" (
   a: List<Sample>,
   b: List<Sample>,
 ) {
-  (before, after) = (expected_rows(model_of(a)), expected_rows(model_of(b)))
   changes = tree_of(a).compare(tree_of(b))
-  expect changes == expected_rows(model_of(a + b)).map(row => {
-    (row.path, Change { before: weights_in(before, row.path), after: weights_in(after, row.path) })
-  })
-
-  expect changes.sum(((_, change)) => change.self_change()) == after[0].total - before[0].total
-}
-
-fn weights_in(rows: [Row], path: [Label]) -> Weights? {
-  row = try rows.first_where(row => row.path == path)
-  Weights { self_weight: row.self_weight, total: row.total }
+  expect changes == expected_changes(model_of(a), model_of(b))
+  expect changes.sum(((_, change)) => change.self_change())
+    == total_under(model_of(b), []) - total_under(model_of(a), [])
 }
 
 data Slower { by: Int }

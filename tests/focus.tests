@@ -1,5 +1,5 @@
 import calltree { Tree }
-import ./model { Label, Model, Sample, expected_rows, model_of, rows, tree_of }
+import ./model { Label, Sample, focused_rows, model_of, rows, tree_of }
 
 fn profile() -> Tree<Text> {
   Tree<Text>.of_paths([
@@ -27,17 +27,6 @@ test "a focus splits the paths by whether they have the label" (
   samples: List<Sample>,
   label: Label,
 ) {
-  var inside = Model(), outside = Model()
-  for (path, weight) in model_of(samples) {
-    if path.find(label) is some(first) {
-      inside.push((copy path[first..], weight))
-      outside.push((copy path[..first], 0))
-    } else {
-      outside.push((path, weight))
-    }
-  }
-
   focus = tree_of(samples).focused(label)
-  expect rows(focus.tree) == expected_rows(inside)
-  expect rows(focus.left_out) == expected_rows(outside)
+  expect (rows(focus.tree), rows(focus.left_out)) == focused_rows(model_of(samples), label)
 }

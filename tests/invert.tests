@@ -1,5 +1,5 @@
 import calltree { Tree }
-import ./model { Sample, expected_rows, model_of, rows, tree_of }
+import ./model { Sample, inverted_rows, model_of, rows, tree_of }
 
 test "an inverted tree shows who leads to each label" {
   tree = Tree<Text>.of_paths([
@@ -18,9 +18,7 @@ test "an inverted tree shows who leads to each label" {
 }
 
 test "inverting reverses the weighted paths, and twice restores them" (samples: List<Sample>) {
-  weighted = samples.filter(sample => sample.weight > 0)
-  backward = weighted.map(sample => Sample { ..sample, path: sample.path.reversed() })
   inverted = tree_of(samples).inverted()
-  expect rows(inverted) == expected_rows(model_of(backward))
-  expect inverted.inverted() == tree_of(weighted)
+  expect rows(inverted) == inverted_rows(model_of(samples))
+  expect inverted.inverted() == tree_of(samples.filter(sample => sample.weight > 0))
 }

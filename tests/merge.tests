@@ -1,5 +1,5 @@
 import calltree { Builder, TooHeavy, Tree }
-import ./model { Label, Sample, expected_rows, model_of, rows, tree_of }
+import ./model { Sample, expected_rows, model_of, rows, tree_of }
 
 test "a merge adds the weights of shared paths, and keeps the others" {
   monday = Tree<Text>.of_paths([(["food"], 3), (["rent"], 0)])
@@ -23,7 +23,7 @@ test "three trees merge to the tree of all their paths, in any order and groupin
 }
 
 test "a builder takes trees and paths in any mix" (parts: List<(List<Sample>, Bool)>) {
-  var builder = Builder<Label>.new(), all = List<Sample>()
+  var builder = Builder<Int>.new(), all = List<Sample>()
   for (samples, is_tree) in parts {
     if is_tree {
       builder.add_tree(tree_of(samples))

@@ -1,25 +1,29 @@
 // A slow and obvious model of a tree: the list of weighted paths that it was made from. It works
 // nothing out with the package's code.
 
-import calltree { Node, Tree, Weight }
+import calltree { Change, Node, Tree, Weight, Weights }
 
 // There are few labels, so that generated paths often overlap and recur.
 pub type Label = Int where 0 <= it <= 3
 pub data Sample { path: List<Label>, weight: u8 }
-pub data Row { path: List<Label>, self_weight: Int, total: Int }
-pub type Model = List<(List<Label>, Weight)>
+pub data Row { path: List<Int>, self_weight: Int, total: Int }
+pub type Model = List<(List<Int>, Weight)>
 
 pub fn model_of(samples: [Sample]) -> Model {
-  samples.map(sample => (sample.path, Weight(sample.weight)))
+  samples.map(sample => (sample.path.map(label => Int(label)), Weight(sample.weight)))
 }
 
-pub fn tree_of(samples: [Sample]) -> Tree<Label> { Tree<Label>.of_paths(model_of(samples)) }
+pub fn tree_of(samples: [Sample]) -> Tree<Int> { Tree<Int>.of_paths(model_of(samples)) }
 
-pub fn is_prefix(prefix: [Label], path: [Label]) -> Bool { path.first_items(prefix.size) == prefix }
+pub fn is_prefix(prefix: [Int], path: [Int]) -> Bool { path.first_items(prefix.size) == prefix }
+
+pub fn total_under(model: Model, prefix: [Int]) -> Int {
+  model.sum(((path, weight)) => if is_prefix(prefix, path) { weight } else { 0 })
+}
 
 // Returns a row for every prefix of every path, in dictionary order.
 pub fn expected_rows(model: Model) -> List<Row> {
-  var prefixes: List<List<Label>> = [[]]
+  var prefixes: List<List<Int>> = [[]]
   for (path, _) in model {
     for size in 0..=path.size { prefixes.push_unique(copy path[..size]) }
   }
@@ -27,20 +31,81 @@ pub fn expected_rows(model: Model) -> List<Row> {
   prefixes.sorted().map(prefix => Row {
     path: prefix,
     self_weight: model.sum(((path, weight)) => if path == prefix { weight } else { 0 }),
-    total: model.sum(((path, weight)) => if is_prefix(prefix, path) { weight } else { 0 }),
+    total: total_under(model, prefix),
   })
 }
 
 // Returns the rows of the tree in which each node's self weight has gone to `rewrite` of its path.
-pub fn rewritten_rows(samples: [Sample], rewrite: fn([Label]) -> List<Label>) -> List<Row> {
-  before = expected_rows(model_of(samples))
-  expected_rows(before.map(row => (rewrite(row.path), Weight(row.self_weight))))
+pub fn rewritten_rows(model: Model, rewrite: fn([Int]) -> List<Int>) -> List<Row> {
+  expected_rows(expected_rows(model).map(row => (rewrite(row.path), Weight(row.self_weight))))
+}
+
+// Cuts each path before its first node whose total is less than `min_total`.
+pub fn pruned_rows(model: Model, min_total: Int) -> List<Row> {
+  rewritten_rows(model, path => {
+    var kept = copy path
+    while not kept.is_empty() and total_under(model, kept) < min_total { _ = kept.pop() }
+    kept
+  })
+}
+
+pub fn inverted_rows(model: Model) -> List<Row> {
+  weighted = model.filter(((_, weight)) => weight > 0)
+  expected_rows(weighted.map(((path, weight)) => (path.reversed(), weight)))
+}
+
+// Returns the rows of a focus's tree, and of what it leaves out.
+pub fn focused_rows(model: Model, label: Int) -> (List<Row>, List<Row>) {
+  var inside = Model(), outside = Model()
+  for (path, weight) in model {
+    if path.find(label) is some(first) {
+      inside.push((copy path[first..], weight))
+      outside.push((copy path[..first], 0))
+    } else {
+      outside.push((path, weight))
+    }
+  }
+
+  (expected_rows(inside), expected_rows(outside))
+}
+
+pub fn without_loops(path: [Int]) -> List<Int> {
+  var kept = List<Int>()
+  for label in path {
+    if kept.find(label) is some(first) { kept.truncate(first) }
+    kept.push(label)
+  }
+
+  kept
+}
+
+pub fn without_repeats(path: [Int]) -> List<Int> {
+  var kept = copy path
+  kept.dedup()
+  kept
+}
+
+pub fn expected_changes(before: Model, after: Model) -> List<(List<Int>, Change)> {
+  (before_rows, after_rows) = (expected_rows(before), expected_rows(after))
+  expected_rows(before + after).map(row => {
+    change = Change {
+      before: weights_in(before_rows, row.path),
+      after: weights_in(after_rows, row.path),
+    }
+
+    (row.path, change)
+  })
+}
+
+fn weights_in(rows: [Row], path: [Int]) -> Weights? {
+  row = try rows.first_where(row => row.path == path)
+  Weights { self_weight: row.self_weight, total: row.total }
 }
 
 // Returns what a caller finds by following `children` from the root.
-pub fn rows(tree: Tree<Label>) -> List<Row> { rows_below(tree.root(), []) }
+pub fn rows(tree: Tree<Int>) -> List<Row> { rows_below(tree.root(), []) }
 
-fn rows_below(node: Node<Label>, path: List<Label>) -> List<Row> {
+fn rows_below(node: Node<Int>, path: List<Int>) -> List<Row> {
   own = Row { path, self_weight: node.self_weight(), total: node.total() }
   [own] + node.children().flat_map(child => {
     rows_below(child, path + [child.label() else panic("only the root has no label")])

@@ -1,5 +1,5 @@
 import calltree { Tree }
-import ./model { Label, Sample, is_prefix, rewritten_rows, rows, tree_of }
+import ./model { Label, Sample, model_of, pruned_rows, rewritten_rows, rows, total_under, tree_of }
 
 fn spending() -> Tree<Text> {
   Tree<Text>.of_paths([(["food", "bread"], 5), (["food", "salt", "sea"], 4), (["gum"], 1)])
@@ -30,20 +30,12 @@ test "pruning by weight cuts each path before its first light node" (
   samples: List<Sample>,
   min_total: u8,
 ) {
-  expect rows(tree_of(samples).pruned(min_total)) == rewritten_rows(samples, path => {
-    var kept = copy path
-    while not kept.is_empty() and total_under(samples, kept) < min_total { _ = kept.pop() }
-    kept
-  })
-}
-
-fn total_under(samples: [Sample], prefix: [Label]) -> Int {
-  samples.sum(sample => if is_prefix(prefix, sample.path) { Int(sample.weight) } else { 0 })
+  expect rows(tree_of(samples).pruned(min_total)) == pruned_rows(model_of(samples), min_total)
 }
 
 test "pruning by depth shortens each path" (samples: List<Sample>, depth: u8) {
   expect rows(tree_of(samples).pruned_to_depth(depth))
-    == rewritten_rows(samples, path => copy path.first_items(depth))
+    == rewritten_rows(model_of(samples), path => copy path.first_items(depth))
 }
 
 test "pruning a label cuts each path before it, and survivors keep their totals" (
@@ -51,6 +43,7 @@ test "pruning a label cuts each path before it, and survivors keep their totals"
   label: Label,
 ) {
   pruned = rows(tree_of(samples).pruned_where(node => node.label() == label))
-  expect pruned == rewritten_rows(samples, path => copy path[..path.find(label) else path.size])
-  for row in pruned { expect row.total == total_under(samples, row.path) }
+  expect pruned
+    == rewritten_rows(model_of(samples), path => copy path[..path.find(label) else path.size])
+  for row in pruned { expect row.total == total_under(model_of(samples), row.path) }
 }

@@ -63,12 +63,12 @@ type Delay = Int where -2 <= it <= 9
 
 // The model weighs each tick of the clock by the spans that are open during it.
 test "a recording agrees with sampling every tick" (events: List<(Action, Delay)>) {
-  var recorder = Recorder<Label>.new(), model = Model(), stack = List<Label>()
+  var recorder = Recorder<Int>.new(), model = Model(), stack = List<Int>()
   var now = 0, has_started = false
   for (action, delay) in events {
     (is_begin, label) = match action {
-      :begin(label) => (true, label)
-      :end(label) => (false, label)
+      :begin(label) => (true, Int(label))
+      :end(label) => (false, Int(label))
       :finish => (false, stack.last() else 0)
     }
 
@@ -107,7 +107,7 @@ test "a recording agrees with sampling every tick" (events: List<(Action, Delay)
   expect rows(recorder.tree_at(now + 3)) == expected_rows(model)
 }
 
-fn refusal(edit recorder: Recorder<Label>, is_begin: Bool, label: Label, at: Int) -> EventError? {
+fn refusal(edit recorder: Recorder<Int>, is_begin: Bool, label: Int, at: Int) -> EventError? {
   {
     if is_begin { recorder.begin(label, at) } else { recorder.end(label, at) }
   } catch e {

@@ -1,5 +1,5 @@
 import calltree { Tree }
-import ./model { Label, Row, Sample, expected_rows, model_of, tree_of }
+import ./model { Row, Sample, expected_rows, model_of, tree_of }
 
 test "a walk visits each node once, in dictionary order" (samples: List<Sample>) {
   var visited = List<Row>()
@@ -42,5 +42,5 @@ test "the weighted paths leave out what the others imply" {
 
 test "a tree's weighted paths rebuild it" (samples: List<Sample>) {
   tree = tree_of(samples)
-  expect Tree<Label>.of_paths(tree.weighted_paths()) == tree
+  expect Tree<Int>.of_paths(tree.weighted_paths()) == tree
 }
