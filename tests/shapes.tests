@@ -1,0 +1,114 @@
+// The other tests' generated trees have four labels, short paths and light weights. These try each
+// operation against the same model on the trees that those leave out.
+
+import calltree { Builder, Tree, Weight }
+import random
+import ./model { Model, expected_rows, rewritten_rows, rows }
+
+// Paths are drawn from `labels` labels, and weights from 0 to `heaviest`.
+table Kind | paths: Size | longest: Size | labels: Int | heaviest: Int {
+  wide     | 400         | 1             | 600         | 3
+  bushy    | 250         | 3             | 24          | 5000
+  deep     | 3           | 90            | 90          | 5000
+  looping  | 3           | 90            | 5           | 3
+  heavy    | 60          | 3             | 6           | 50_000_000_000_000_000
+}
+
+fn draw(kind: Kind, edit rng: random.Rng) -> Model {
+  // The labels are of any sign and size, and aren't first seen in order.
+  labels = List.filled_by(Size(kind.labels), _ => Int.wrap(rng.next()) >> rng.below(56))
+  var paths = Model()
+  for _ in 0..kind.paths {
+    // Starting from part of another path makes branches far from the root.
+    start = if rng.choice(paths) is some((other, _)) { other } else { [] }
+    var path = copy start[..rng.below(start.size + 1)]
+    path.truncate(kind.longest - 1)
+    for _ in 0..rng.between(1, kind.longest - path.size) {
+      path.push(labels[rng.below(labels.size)])
+    }
+
+    paths.push((path, Weight(rng.between(0, kind.heaviest))))
+  }
+
+  paths
+}
+
+// Returns a path's label, or 0 if it has none.
+fn some_label(paths: Model, edit rng: random.Rng) -> Int {
+  rng.choice(paths.flat_map(((path, _)) => path)) else 0
+}
+
+test "every path is found, and no other" (seed: u64) {
+  var rng = random.new(seed)
+  paths = draw(each(Kind.all), edit rng)
+  tree = Tree<Int>.of_paths(paths)
+  expected = expected_rows(paths)
+  expect rows(tree) == expected
+  for row in expected {
+    node = try tree.find(row.path)
+    expect (node.path(), node.self_weight(), node.total()) == (row.path, row.self_weight, row.total)
+
+    // Labels that are next to a real one are where a search would go wrong.
+    last = row.path.last() else continue
+    for label in [last -% 1, last +% 1] {
+      near = row.path[..row.path.size - 1] + [label]
+      expect (tree.find(near) is not none) == expected.any(other => other.path == near)
+    }
+  }
+
+  expect Tree<Int>.of_paths(tree.weighted_paths()) == tree
+}
+
+test "any split of the paths merges back in any order" (seed: u64) {
+  var rng = random.new(seed)
+  var paths = draw(each(Kind.all), edit rng)
+  expected = expected_rows(paths)
+  whole = Tree<Int>.of_paths(paths)
+  rng.shuffle(edit paths)
+  var builder = Builder<Int>.new(), merged = Tree<Int>.of_paths([])
+  for chunk in paths.chunks(rng.between(1, paths.size / 2) + paths.size / 10) {
+    piece = Tree<Int>.of_paths(chunk)
+    builder.add_tree(piece)
+    merged = if rng.chance(0.5) { merged.merged(piece) } else { piece.merged(merged) }
+  }
+
+  expect rows(merged) == expected and merged == whole and builder.tree() == whole
+}
+
+test "pruning agrees with the model" (seed: u64) {
+  var rng = random.new(seed)
+  kind = each(Kind.all)
+  paths = draw(kind, edit rng)
+  tree = Tree<Int>.of_paths(paths)
+
+  // The threshold is some node's total, or just over it.
+  min_total = (try rng.choice(rows(tree))).total + rng.below(2)
+  expect rows(tree.pruned(min_total)) == model.pruned_rows(paths, min_total)
+  depth = rng.between(0, kind.longest)
+  expect rows(tree.pruned_to_depth(depth))
+    == rewritten_rows(paths, path => copy path.first_items(depth))
+  label = some_label(paths, edit rng)
+  expect rows(tree.pruned_where(node => node.label() == label))
+    == rewritten_rows(paths, path => copy path[..path.find(label) else path.size])
+}
+
+test "inverting, focusing and collapsing agree with the model" (seed: u64) {
+  var rng = random.new(seed)
+  paths = draw(each(Kind.all), edit rng)
+  tree = Tree<Int>.of_paths(paths)
+  expect rows(tree.inverted()) == model.inverted_rows(paths)
+  label = some_label(paths, edit rng)
+  focus = tree.focused(label)
+  expect (rows(focus.tree), rows(focus.left_out)) == model.focused_rows(paths, label)
+  expect rows(tree.collapsed()) == rewritten_rows(paths, model.without_loops)
+  expect rows(tree.collapsed_direct()) == rewritten_rows(paths, model.without_repeats)
+}
+
+test "a comparison agrees with the model" (seed: u64) {
+  var rng = random.new(seed)
+  paths = draw(each(Kind.all), edit rng)
+  before = paths.filter(_ => rng.chance(0.7))
+  after = paths.filter(_ => rng.chance(0.7))
+  expect Tree<Int>.of_paths(before).compare(Tree<Int>.of_paths(after))
+    == model.expected_changes(before, after)
+}
