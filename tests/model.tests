@@ -1,7 +1,7 @@
 // A slow and obvious model of a tree: the list of weighted paths that it was made from. It works
 // nothing out with the package's code.
 
-import calltree { Change, Node, Tree, Weight, Weights }
+import calltree { Change, Node, Order, Tree, Weight, Weights }
 
 // There are few labels, so that generated paths often overlap and recur.
 pub type Label = Int where 0 <= it <= 3
@@ -33,6 +33,16 @@ pub fn expected_rows(model: Model) -> List<Row> {
     self_weight: model.sum(((path, weight)) => if path == prefix { weight } else { 0 }),
     total: total_under(model, prefix),
   })
+}
+
+// Returns the same rows with the heaviest sibling first at every level, and ties by label.
+pub fn heaviest_first_rows(model: Model) -> List<Row> {
+  keyed = expected_rows(model).map(row => {
+    key = List.filled_by(row.path.size, at => (-total_under(model, row.path[..=at]), row.path[at]))
+    (key, row)
+  })
+
+  keyed.sorted_by(((key, _)) => key).map(((_, row)) => row)
 }
 
 // Returns the rows of the tree in which each node's self weight has gone to `rewrite` of its path.
@@ -100,6 +110,16 @@ pub fn expected_changes(before: Model, after: Model) -> List<(List<Int>, Change)
 fn weights_in(rows: [Row], path: [Int]) -> Weights? {
   row = try rows.first_where(row => row.path == path)
   Weights { self_weight: row.self_weight, total: row.total }
+}
+
+// Returns what a walk visits.
+pub fn walked_rows(tree: Tree<Int>, order: Order) -> List<Row> {
+  var visited = List<Row>()
+  tree.walk(order: order, visit: (path, node) => {
+    visited.push(Row { path: copy path, self_weight: node.self_weight(), total: node.total() })
+  })
+
+  visited
 }
 
 // Returns what a caller finds by following `children` from the root.

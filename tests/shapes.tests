@@ -59,6 +59,14 @@ test "every path is found, and no other" (seed: u64) {
   expect Tree<Int>.of_paths(tree.weighted_paths()) == tree
 }
 
+test "both walks agree with the model" (seed: u64) {
+  var rng = random.new(seed)
+  paths = draw(each(Kind.all), edit rng)
+  tree = Tree<Int>.of_paths(paths)
+  expect model.walked_rows(tree, :by_label) == expected_rows(paths)
+  expect model.walked_rows(tree, :heaviest_first) == model.heaviest_first_rows(paths)
+}
+
 test "any split of the paths merges back in any order" (seed: u64) {
   var rng = random.new(seed)
   var paths = draw(each(Kind.all), edit rng)

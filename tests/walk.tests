@@ -1,5 +1,5 @@
 import calltree { Tree }
-import ./model { Row, Sample, expected_rows, model_of, tree_of }
+import ./model { Row, Sample, expected_rows, heaviest_first_rows, model_of, tree_of, walked_rows }
 
 test "a walk visits each node once, in dictionary order" (samples: List<Sample>) {
   var visited = List<Row>()
@@ -23,6 +23,16 @@ test "heaviest first goes by totals at every level, and breaks ties by label" {
   var visited = List<Text>()
   tree.walk((path, _) => visited.push(path.join("/")), :heaviest_first)
   expect visited == ["", "b", "b/y", "b/x", "a", "c"]
+}
+
+test "heaviest first agrees with sorting the model" (samples: List<Sample>) {
+  expect walked_rows(tree_of(samples), :heaviest_first) == heaviest_first_rows(model_of(samples))
+}
+
+test "heaviest first tells apart totals of any size that differ by one" {
+  light = each(0, 255, 1000, 1 << 16, 1 << 32, 1 << 53, Int.max_value() / 2)
+  tree = Tree<Int>.of_paths([([1], light), ([2], light + 1)])
+  expect walked_rows(tree, :heaviest_first).map(row => row.path) == [[], [2], [1]]
 }
 
 data Found { total: Int }
