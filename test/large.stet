@@ -1,6 +1,7 @@
-// Times each operation on large trees of awkward shapes, and checks that no weight is lost.
+// Times each operation on large trees of awkward shapes, and checks that no weight is lost and
+// that siblings are in order.
 
-import calltree { Builder, Recorder, Tree }
+import calltree { Builder, Order, Recorder, Tree }
 import random
 
 const node_count = 1_000_000
@@ -47,6 +48,28 @@ fn recursion() -> Tree<Int> {
   recorder.tree_at(5000)
 }
 
+// Checks that each node is found by its path, and is walked in its place among its siblings.
+fn check_order<L: Key + Ordered + Copy + Owned>(tree: Tree<L>, order: Order) {
+  var earlier = List<(Int, L)>()  // The key of the latest node at each depth of the current path.
+  var count = 0
+  tree.walk(order: order, visit: (path, node) => {
+    count += 1
+    label = path.last() else return
+    key = (if order is :heaviest_first { -node.total() } else { 0 }, label)
+    if earlier.get(path.size - 1) is some(sibling) and sibling >= key {
+      panic("siblings are out of order")
+    }
+
+    earlier.truncate(path.size - 1)
+    earlier.push(key)
+
+    // A search takes a step for each label, so only leaves are looked up.
+    if node.is_leaf() and tree.find(path)?.total() != node.total() { panic("a path wasn't found") }
+  })
+
+  if count != tree.size() { panic("the walk missed a node") }
+}
+
 fn exercise<L: Key + Ordered + Copy + Owned>(tree: Tree<L>) {
   label = tree.root().children()[0].label() else panic("only the root has no label")
   focus = timed("focused", () => tree.focused(label))
@@ -71,6 +94,7 @@ fn exercise<L: Key + Ordered + Copy + Owned>(tree: Tree<L>) {
   ]
 
   if totals.any(total => total != tree.total()) { panic("the grand total changed") }
+  for order in Order.all { check_order(tree, order) }
   Console.print(
     "  on {tree.size().with_commas()} nodes, which invert to {inverted.size().with_commas()}"
   )
