@@ -53,6 +53,7 @@ pub fn Recorder.total(self) -> Weight { @builder.total }
 // Opens a span inside the innermost open one. Events may share a time.
 pub fn Recorder.begin(edit self, label: L, at: Int) fails EventError {
   claim succeeds == (old self).can_reach(at)
+  claim if fails error { error == (old self).time_error(at) }
   claim if fails { identical(self, old self) }
   claim if succeeds {
     identical(@open, old @open + [label]) and @latest == at and @total() == (old self).total_at(at)
@@ -69,6 +70,7 @@ pub fn Recorder.begin(edit self, label: L, at: Int) fails EventError {
 // Closes the innermost open span, which has to have this label.
 pub fn Recorder.end(edit self, label: L, at: Int) fails EventError {
   claim succeeds == ((old self).can_reach(at) and (old @open).last() == label)
+  claim if fails error { error == (old self).end_error(at) }
   claim if fails { identical(self, old self) }
   claim if succeeds {
     identical(@open, (old @open)[..old @open.size - 1])
@@ -89,6 +91,7 @@ pub fn Recorder.end(edit self, label: L, at: Int) fails EventError {
 // fails, and `tree_at` lets the caller say when it ends.
 pub fn Recorder.tree(self) -> Tree<L> fails Unfinished {
   claim succeeds == @open.is_empty()
+  claim if fails unfinished { unfinished.count == @open.size }
   claim if succeeds { result.total() == @total() }
 
   if not @open.is_empty() { fail Unfinished { count: @open.size } }
@@ -99,6 +102,7 @@ pub fn Recorder.tree(self) -> Tree<L> fails Unfinished {
 // the recording can go on. For a trace that was cut off, pass `latest`.
 pub fn Recorder.tree_at(self, at: Int) -> Tree<L> fails EventError {
   claim succeeds == @can_reach(at)
+  claim if fails error { error == @time_error(at) }
   claim if succeeds { result.total() == @total_at(at) }
 
   elapsed = @time_until(at)
@@ -126,4 +130,15 @@ pub spec fn Recorder.total_at(self, at: Int) -> Int {
 // The time isn't backdated, and the total still fits.
 pub spec fn Recorder.can_reach(self, at: Int) -> Bool {
   at >= @latest and @total_at(at) <= Int.max_value()
+}
+
+// Why a time that can't be reached is refused.
+pub spec fn Recorder.time_error(self, at: Int) -> EventError {
+  if at < @latest { :backdated } else { :too_heavy }
+}
+
+// Why an end is refused. A fault in its time is reported before one in its label.
+pub spec fn Recorder.end_error(self, at: Int) -> EventError {
+  if not @can_reach(at) { return @time_error(at) }
+  if @open.size == 0 { :nothing_open } else { :mismatched }
 }

@@ -54,8 +54,35 @@ test "times may be any Ints, as long as the total fits" {
   expect recorder.tree().weighted_paths() == [([1], Int.max_value()), ([2], 0)]
 }
 
+test "an event with several faults is backdated first, then too heavy, and then mismatched" {
+  var recorder = Recorder<Text>.new()
+  recorder.begin("main", -5)
+  recorder.end("main", -5)
+  expect recorder.end("main", -6) fails :backdated
+
+  // Idle time isn't counted, so it can't be too heavy.
+  expect recorder.end("main", Int.max_value()) fails :nothing_open
+  recorder.begin("main", -5)
+  expect recorder.end("other", -6) fails :backdated
+  expect recorder.end("other", Int.max_value()) fails :too_heavy
+  expect recorder.end("other", Int.max_value() - 5) fails :mismatched
+
+  // Here it's the total that wouldn't fit, and then a step back that wouldn't fit in an Int.
+  recorder.begin("inner", Int.max_value() - 5)
+  expect recorder.end("other", Int.max_value() - 4) fails :too_heavy
+  expect recorder.end("other", Int.min_value()) fails :backdated
+}
+
 expect "{Unfinished { count: 1 }}" == "the recording has 1 open span"
-expect "{EventError.too_heavy}" == "the total weight would be more than 9223372036854775807"
+expect "{Unfinished { count: 2 }}" == "the recording has 2 open spans"
+expect "{TooHeavy {}}" == "the total weight would be more than 9223372036854775807"
+
+expect EventError.all.map(error => "{error}") == [
+  "the time is before that of the latest event",
+  "there's no open span to end",
+  "the label isn't that of the innermost open span",
+  "the total weight would be more than 9223372036854775807",
+]
 
 // `finish` ends the innermost span by its right label, so that spans often do end.
 type Action = begin(Label) | end(Label) | finish
