@@ -5,6 +5,9 @@
   isn't equal to itself, so its paths would never meet. Every other type that has `<` can be a label.
 - **Does "labels recur" cover `a > b > a`, or only `a > a`?** Both are offered, and the plain call
   covers both.
+- **Should `collapsed()` drop the weightless nodes of a loop that it cuts out?** It keeps them, as
+  building keeps a path with no weight, so `a b a c` leaves `a b` beside `a c`. That shows that `a`
+  led to `b`. A caller who doesn't want such nodes can follow with `pruned(1)`.
 - **Who is "the builder" that decides on unfinished spans and traversal?** It's taken to be this
   package's author. README.md gives the decisions.
 

@@ -69,7 +69,7 @@ label, for the empty path.
 | `inverted()` | Reverses each path that has a self weight, so that below each label are those that lead to it. |
 | `focused(label)` | Returns `tree`, which has each path with the label, from its first occurrence on, and `left_out`, which has the other paths. |
 | `pruned(min_total)`, `pruned_to_depth(depth)`, `pruned_where(test)` | Remove nodes, and add their totals to the self weight of the surviving parent. |
-| `collapsed()` | Cuts the loops out of each path, so `a b a c` becomes `a c`. |
+| `collapsed()` | Cuts the loops out of each path, so the weight of `a b a c` goes to `a c`. The node `a b` stays too, even if it's left with no weight. |
 | `collapsed_direct()` | Folds only a label that follows itself, so `a a b a` becomes `a b a`. |
 
 Nothing recurses, so a path can be any length. On a million nodes, most of these calls take under

@@ -91,7 +91,8 @@ pub fn Tree.focused(self, label: L) -> Focus<L> {
 
 // Folds all recursion, direct or not, so that no path has a label twice. Each path is read from its
 // start, and is cut back whenever a label recurs. So `a b a c` becomes `a c`, and `a b a b` becomes
-// `a b`. Self weight always stays with the label that had it.
+// `a b`. Self weight always stays with the label that had it. A path's prefixes are nodes too, so
+// `a b a c` also leaves a node `a b`, even if that has no weight.
 pub fn Tree.collapsed(self) -> Tree<L> {
   claim result.total() == @total()
 

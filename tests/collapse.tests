@@ -14,6 +14,13 @@ expect collapse("aaab") == "ab" and collapse("abac") == "ac" and collapse("abab"
 // The first b is cut out with its loop, so the second isn't a recurrence.
 expect collapse("abacb") == "acb" and collapse("abcad") == "ad"
 
+test "the nodes of a loop that's cut out stay, with only their own weight" {
+  collapsed = Tree<Char>.of_paths([("abac".char_list(), 7)]).collapsed()
+  expect collapsed.weighted_paths() == [(['a', 'b'], 0), (['a', 'c'], 7)]
+  both = Tree<Char>.of_paths([("abac".char_list(), 7), ("ab".char_list(), 2)]).collapsed()
+  expect both.weighted_paths() == [(['a', 'b'], 2), (['a', 'c'], 7)]
+}
+
 test "a direct collapse leaves mutual recursion alone" {
   tree = Tree<Char>.of_paths([("aaba".char_list(), 2), ("aba".char_list(), 3)])
   expect tree.collapsed_direct().weighted_paths() == [("aba".char_list(), 5)]
