@@ -40,6 +40,7 @@ pub type Recorder<L: Key + Ordered + Copy + Owned> {
   pub readonly latest: Int,
 }
   claim @open_paths.size == @open.size
+  claim every path in @open_paths { path < @builder.weights.size }
 
 pub fn Recorder.new() -> Recorder<L> {
   claim result.total() == 0 and result.open.is_empty() and result.latest == Int.min_value()

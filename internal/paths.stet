@@ -1,6 +1,8 @@
 // The paths of a tree, without their weights. A PathTable collects them in any order, and then lays
 // them out as a Shape. Both are flat lists, so that no depth of path can overflow the stack.
 
+part proofs/paths
+
 // The empty path has this number in every PathTable and every Shape.
 pub const root = 0
 
@@ -13,8 +15,10 @@ pub type PathTable<L: Key + Ordered + Copy + Owned> {
   path_numbers: Map<Step, Size>,
   steps: List<Step>,
 }
-  claim @steps.size >= 1
-  claim every _, path in @path_numbers { path < @steps.size }
+  claim is_rooted(@steps, @label_numbers.size)
+  claim every number, entry in @label_numbers.entry_list() { entry.value == number }
+  claim every step, path in @path_numbers { root < path < @steps.size and @steps[path] == step }
+  claim every path in 1..@steps.size { @path_numbers.get(@steps[path]) == path }
 
 pub fn PathTable.new() -> PathTable<L> {
   claim result.size() == 1
@@ -26,6 +30,7 @@ pub fn PathTable.size(self) -> Size { @steps.size }
 
 // Returns the number of the path that adds `label` to `parent`, which is the next one if it's new.
 pub fn PathTable.extend(edit self, parent: Size, label: L) -> Size {
+  proved require parent < @size()
   claim result < @size() and old @size() <= @size()
 
   next_label = @label_numbers.size
@@ -38,9 +43,12 @@ pub fn PathTable.extend(edit self, parent: Size, label: L) -> Size {
 // Adds all of a shape's paths, and returns each node's number in this table.
 pub fn PathTable.add_shape(edit self, shape: Shape<L>) -> List<Size> {
   claim result.size == shape.size() and old @size() <= @size()
+  claim every path in result { path < @size() }
 
   var paths: List<Size> = [root]
   for node in 1..shape.size() {
+    invariant every path in paths { path < @size() }
+
     paths.push(@extend(paths[shape.parent(node)], shape.label(node)))
   }
 
@@ -55,8 +63,9 @@ pub type Shape<L: Key + Ordered + Copy + Owned> {
   // A node's children run from its entry to the next node's, and an extra entry ends the last run.
   pub readonly first_child: List<Size>,
 }
-  claim @steps.size >= 1 and splits_into_runs(@first_child, @steps.size)
-  claim every node in 1..@steps.size { @steps[node].parent < node }
+  claim is_rooted(@steps, @labels.size) and splits_into_runs(@first_child, @steps.size)
+  claim is_ascending(@labels) and is_in_order(@steps)
+  claim @first_child.size == @steps.size + 1 and marks_children(@first_child, @steps)
 
 Shape is Equal
 
@@ -75,53 +84,146 @@ pub data Layout<L: Key + Ordered + Copy + Owned> { shape: Shape<L>, nodes: List<
 pub fn PathTable.lay_out(self) -> Layout<L> {
   claim result.nodes.size == @size()
 
-  labels = @label_numbers.keys().sorted()
-  var ranks = List<Size>.filled(labels.size, 0)
-  for rank, label in labels {
-    ranks[@label_numbers.get(label) else panic("the labels are this map's keys")] = rank
+  (labels, ranks) = rank_labels(@label_numbers)
+  prove every path in 1..@steps.size { @path_numbers.get(@steps[path]) == path }
+  order = order_by_level(@steps, ranks)
+  shape = Shape { labels, steps: take order.steps, first_child: take order.first_child }
+  Layout { shape, nodes: take order.nodes }
+}
+
+// Returns the labels in order, and for each label's number, its position among them.
+fn rank_labels<L: Key + Ordered + Copy + Owned>(numbers: Map<L, Size>) -> (List<L>, List<Size>) {
+  proved require every number, entry in numbers.entry_list() { entry.value == number }
+  claim result.0.size == numbers.size and result.1.size == numbers.size and is_ascending(result.0)
+  claim every number, rank in result.1 {
+    rank < numbers.size and result.0[rank] == numbers.keys()[number]
   }
 
-  siblings = link_siblings(@steps, ranks)
-  var steps: List<Step> = [@steps[root]], paths: List<Size> = [root], first_child: List<Size> = [1]
-  var nodes = List<Size>.filled(@steps.size, root)
-  for parent in 0..@steps.size {
+  claim result.1.all_distinct(rank => rank)
+
+  labels = numbers.keys().sorted()
+  prove is_ascending(labels)
+  var ranks = List<Size>.filled(labels.size, 0)
+  for rank, label in labels {
+    invariant every done in 0..rank {
+      numbers.get(labels[done]) is some(number) and number < ranks.size and ranks[number] == done
+    }
+
+    ranks[numbers.get(label) else panic("the labels are this map's keys")] = rank
+  }
+
+  (labels, ranks)
+}
+
+// The steps and runs of a Shape, and the node that each of a table's paths became.
+type Levels { steps: List<Step>, first_child: List<Size>, nodes: List<Size> }
+
+fn order_by_level(table_steps: [Step], ranks: [Size]) -> Levels {
+  proved require is_rooted(table_steps, ranks.size) and siblings_differ(table_steps, ranks)
+  proved require every rank in ranks { rank < ranks.size }
+  claim result.steps.size == table_steps.size and result.nodes.size == table_steps.size
+  claim is_rooted(result.steps, ranks.size) and is_in_order(result.steps)
+  claim splits_into_runs(result.first_child, result.steps.size)
+  claim marks_children(result.first_child, result.steps)
+
+  siblings = link_siblings(table_steps, ranks)
+  var steps: List<Step> = [table_steps[root]], paths: List<Size> = [root]
+  var first_child: List<Size> = [1], nodes = List<Size>.filled(table_steps.size, root)
+  for parent in 0..table_steps.size {
     invariant first_child.size == parent + 1 and parent <= steps.size == paths.size
     invariant first_child[0] == 1 and first_child[parent] == steps.size
     invariant every node in 0..parent {
       node < first_child[node] <= first_child[node + 1] <= steps.size
     }
 
+    invariant is_rooted(steps, ranks.size)
+      and is_in_order(steps)
+      and marks_children(first_child, steps)
+    invariant is_partly_placed(table_steps, ranks, steps, paths, nodes)
+    invariant every path in 1..table_steps.size {
+      if is_placed(table_steps[path].parent, paths, nodes)
+          and nodes[table_steps[path].parent] < parent {
+        is_placed(path, paths, nodes)
+      }
+    }
+
     var path = siblings.first[paths[parent]]
-    for _ in 0..siblings.counts[paths[parent]] {
+    while path != root {
+      invariant parent < steps.size == paths.size and first_child[parent] <= steps.size
+      invariant is_rooted(steps, ranks.size)
+        and is_in_order(steps)
+        and marks_children(first_child, steps)
+      invariant is_partly_placed(table_steps, ranks, steps, paths, nodes)
+      invariant path < table_steps.size
+        and (path == root or table_steps[path].parent == paths[parent])
+      invariant every node in 1..steps.size {
+        steps[node].parent < parent
+          or (steps[node].parent == parent
+            and (path == root or steps[node].label < rank_of(path, table_steps, ranks)))
+      }
+
+      invariant every other in 1..table_steps.size {
+        if is_placed(table_steps[other].parent, paths, nodes)
+            and nodes[table_steps[other].parent] <= parent {
+          is_placed(other, paths, nodes)
+            or (path != root
+              and table_steps[other].parent == paths[parent]
+              and rank_of(path, table_steps, ranks) <= rank_of(other, table_steps, ranks))
+        }
+      }
+
+      decreases if path == root { 0 } else { ranks.size - rank_of(path, table_steps, ranks) }
+
+      prove every node in 0..paths.size { paths[node] != path }
       nodes[path] = steps.size
       paths.push(path)
-      steps.push(Step { parent, label: ranks[@steps[path].label] })
+      steps.push(Step { parent, label: ranks[table_steps[path].label] })
       path = siblings.next[path]
     }
 
     first_child.push(steps.size)
   }
 
-  if steps.size != @steps.size { panic("each path has one parent, so it's reached once") }
-  Layout { shape: Shape { labels, steps, first_child }, nodes }
+  proof pigeonhole_in_range(paths, path => path, 0, table_steps.size)
+  Levels { steps, first_child, nodes }
 }
 
-// Each path's first child, next sibling and number of children.
-type Siblings { first: List<Size>, next: List<Size>, counts: List<Size> }
+// Each path's first child and next sibling, or the root if it has none.
+type Siblings { first: List<Size>, next: List<Size> }
 
 // Links each path's children in the order of their labels' ranks.
 fn link_siblings(steps: [Step], ranks: [Size]) -> Siblings {
+  proved require is_rooted(steps, ranks.size) and siblings_differ(steps, ranks)
+  claim are_linked(
+    steps,
+    ranks,
+    result.first,
+    result.next,
+    range_list(0, steps.size).map(_ => true),
+  )
+
   var by_label = List<Size>.filled_by(steps.size - 1, at => at + 1)
+  spec unsorted = by_label
   by_label.sort_by_int(path => ranks[steps[path].label])
+  prove every path in by_label { root < path < steps.size }
+  prove by_label.all_distinct(path => path)
+  prove every path in 1..steps.size { unsorted[path - 1] == path and by_label.has(path) }
   var first = List<Size>.filled(steps.size, root), next = List<Size>.filled(steps.size, root)
-  var counts = List<Size>.filled(steps.size, 0)
-  for path in reverse by_label {
-    parent = steps[path].parent
-    next[path] = replace(edit first[parent], path)
-    counts[parent] += 1
+  spec var is_done = range_list(0, steps.size).map(_ => false)
+  for at, path in reverse by_label {
+    invariant are_linked(steps, ranks, first, next, is_done)
+    invariant every i, other in by_label { is_done[other] == (i >= at) }
+    invariant every other in 1..steps.size {
+      at == 0
+        or not is_done[other]
+        or rank_of(by_label[at - 1], steps, ranks) <= rank_of(other, steps, ranks)
+    }
+
+    next[path] = replace(edit first[steps[path].parent], path)
+    spec is_done = is_done.with_item_at(path, true)
   }
 
-  Siblings { first, next, counts }
+  Siblings { first, next }
 }
 
 pub fn Shape.size(self) -> Size { @steps.size }
@@ -148,6 +250,15 @@ pub fn Shape.label_number(self, node: Size) -> Size {
 }
 
 pub fn Shape.child(self, parent: Size, label: L) -> Size? {
+  proved require parent < @size()
+  claim if result is some(node) {
+    root < node < @size() and @parent(node) == parent and @label(node) == label
+  }
+
+  claim every node in 1..@size() {
+    if @parent(node) == parent and @label(node) == label { result == node }
+  }
+
   (first, end) = (@first_child[parent], @first_child[parent + 1])
   node = first + @steps[first..end].partition_point(step => @labels[step.label] < label)
   if node < end and @label(node) == label { node } else { none }
