@@ -17,8 +17,15 @@ pub type Builder<L: Key + Ordered + Copy + Owned> {
 }
   claim @weights.size == @table.size() and @total == @weights.sum()
 
+// These say what `tree` would hold, as a Tree's do.
+pub spec fn Builder.has(self, path: [L]) -> Bool { @table.paths().has(path) }
+pub spec fn Builder.weight_of(self, path: [L]) -> Int { weight_on(path, @table.paths(), @weights) }
+
 pub fn Builder.new() -> Builder<L> {
   claim result.total == 0
+  claim every path: List<L> {
+    result.has(path) == path.is_empty() and result.weight_of(path) == 0
+  }
 
   Builder { table: PathTable.new(), weights: [0], total: 0 }
 }
@@ -28,10 +35,26 @@ pub fn Builder.new() -> Builder<L> {
 pub fn Builder.add(edit self, path: [L], weight: Weight) fails TooHeavy {
   claim fails == (old @total + weight > Int.max_value())
   claim if succeeds { @total == old @total + weight } else { identical(self, old self) }
+  claim if succeeds {
+    every other: List<L> {
+      @has(other) == ((old self).has(other) or other.is_prefix_of(path))
+        and @weight_of(other)
+          == (old self).weight_of(other) + if other == path { weight } else { 0 }
+    }
+  }
 
   if not @has_room_for(weight) { fail TooHeavy {} }
   var at: Size = root
-  for label in path { at = @extend(at, label) }
+  for done, label in path {
+    invariant @total == old @total and at < @weights.size and @table.paths()[at] == path[..done]
+    invariant every other: List<L> {
+      @has(other) == ((old self).has(other) or other.is_prefix_of(path[..done]))
+    }
+
+    invariant every other: List<L> { @weight_of(other) == (old self).weight_of(other) }
+
+    at = @extend(at, label)
+  }
 
   @credit(at, weight)
 }
@@ -54,23 +77,48 @@ pub fn Builder.add_tree(edit self, tree: Tree<L>) fails TooHeavy {
 // Returns the tree of all that's been added so far. More can be added afterward.
 pub fn Builder.tree(self) -> Tree<L> {
   claim result.total() == @total
+  claim every path: List<L> {
+    result.has(path) == @has(path) and result.weight_of(path) == @weight_of(path)
+  }
 
-  assemble(@table, List<Size>.filled_by(@weights.size, path => path), @weights)
+  targets = List<Size>.filled_by(@weights.size, path => path)
+  prove targets.map(target => @table.paths()[target]) == @table.paths()
+  assemble(@table, targets, @weights)
 }
 
 // Builds a tree from pairs of a path and its weight, as `Builder.add` takes them.
 pub fn Tree.of_paths(weighted: [(List<L>, Weight)]) -> Tree<L> fails TooHeavy {
   claim fails == (weighted.sum(pair => pair.1) > Int.max_value())
   claim if succeeds { result.total() == weighted.sum(pair => pair.1) }
+  claim if succeeds { result.is_built_from(weighted) }
 
   var builder = Builder<L>.new()
   for at, (path, weight) in weighted {
     invariant builder.total == weighted[..at].sum(pair => pair.1)
+    invariant every other: List<L> { builder.has(other) == leads_to_any(other, weighted[..at]) }
+    invariant every other: List<L> {
+      builder.weight_of(other) == weight_given(other, weighted[..at])
+    }
 
     builder.add(path, weight)
   }
 
   builder.tree()
+}
+
+// The tree has the root and each prefix of these paths, and each weight is on its own path.
+pub spec fn Tree.is_built_from(self, weighted: [(List<L>, Weight)]) -> Bool {
+  every path: List<L> {
+    @has(path) == leads_to_any(path, weighted) and @weight_of(path) == weight_given(path, weighted)
+  }
+}
+
+spec fn leads_to_any<L: Exact>(path: [L], weighted: [(List<L>, Weight)]) -> Bool {
+  path.size == 0 or any pair in weighted { path.is_prefix_of(pair.0) }
+}
+
+spec fn weight_given<L: Exact>(path: [L], weighted: [(List<L>, Weight)]) -> Int {
+  weighted.sum(pair => if pair.0 == path { pair.1 } else { 0 })
 }
 
 // Returns the tree that the paths of both would have built.
@@ -89,15 +137,29 @@ fn Builder.has_room_for(self, weight: Weight) -> Bool { weight <= Int.max_value(
 fn Builder.extend(edit self, parent: Size, label: L) -> Size {
   proved require parent < @weights.size
   claim @total == old @total and old @weights.size <= @weights.size and result < @weights.size
+  claim @table.paths()[result] == (old @table).paths()[parent] + [label]
+    and (old @table).paths().is_prefix_of(@table.paths())
+  claim every path: List<L> {
+    @has(path) == ((old self).has(path) or path == @table.paths()[result])
+  }
+
+  claim every path: List<L> { @weight_of(path) == (old self).weight_of(path) }
 
   path = @table.extend(parent, label)
   if @weights.size < @table.size() { @weights.push(0) }
+  proof weight_of_new_paths((old @table).paths(), old @weights, @table.paths(), @weights)
   path
 }
 
 fn Builder.credit(edit self, path: Size, weight: Weight) {
   claim @total == old @total + weight and @weights.size == old @weights.size
+  claim identical(@table, old @table)
+  claim every other: List<L> {
+    @weight_of(other)
+      == (old self).weight_of(other) + if other == @table.paths()[path] { weight } else { 0 }
+  }
 
   @total += weight
   @weights[path] += weight
+  proof weight_after_adding(@table.paths(), old @weights, @weights, path)
 }

@@ -7,7 +7,7 @@ pub module
 
 must terminate
 
-part builder, compare, recorder, reshape, walk
+part builder, compare, recorder, reshape, walk, proofs/weights
 
 import ./internal/loops
 import ./internal/paths { PathTable, Shape, root }
@@ -32,6 +32,22 @@ spec fn adds_up(node: Int, first_child: [Size], self_weights: [Weight], totals: 
   totals[node] == self_weights[node] + totals[first_child[node]..first_child[node + 1]].sum()
 }
 
+// The claims say what's in a tree with `has` and `weight_of`, and `find` is proved to agree with
+// both. This one says that the tree has a node for the path.
+pub spec fn Tree.has(self, path: [L]) -> Bool { @shape.paths().has(path) }
+
+// The self weight of the path's node, or 0 if it has none.
+pub spec fn Tree.weight_of(self, path: [L]) -> Int {
+  weight_on(path, @shape.paths(), @self_weights)
+}
+
+// Adds up the weights that are at the same position as this path.
+spec fn weight_on<L: Exact>(path: [L], paths: [List<L>], weights: [Int]) -> Int {
+  require paths.size == weights.size
+
+  range_list(0, paths.size).sum(at => if paths[at] == path { weights[at] } else { 0 })
+}
+
 // Returns the grand total, which is the sum of all the self weights.
 pub fn Tree.total(self) -> Weight { @totals[root] }
 
@@ -47,8 +63,20 @@ pub fn Tree.root(self) -> Node<L> {
 
 // Returns the node of a path, whose outermost label comes first.
 pub fn Tree.find(self, path: [L]) -> Node<L>? {
+  claim (result is not none) == @has(path)
+  claim if result is some(node) {
+    node.path() == path and node.self_weight() == @weight_of(path)
+  }
+
   var at: Size = root
-  for label in path { at = try @shape.child(at, label) }
+  for done, label in path {
+    invariant at < @size() and @shape.paths()[at] == path[..done]
+
+    proof if @has(path) { paths.has_prefixes(@shape, path, done + 1) }
+    at = try @shape.child(at, label)
+  }
+
+  proof weight_of_node(self, at)
   Node { tree: self, at }
 }
 
@@ -80,8 +108,12 @@ pub fn Node.parent(self) -> Node<L>? {
 
 // Returns the labels that lead to this node, outermost first.
 pub fn Node.path(self) -> List<L> {
+  claim result == @tree.shape.paths()[@at]
+
   var path = List<L>(), at = @at
   while at != root {
+    invariant at < @tree.size()
+      and @tree.shape.paths()[at] + path.reversed() == @tree.shape.paths()[@at]
     decreases at
 
     path.push(@tree.shape.label(at))
@@ -119,11 +151,28 @@ fn assemble<L: Key + Ordered + Copy + Owned>(
   weights: [Weight],
 ) -> Tree<L> {
   require targets.size == weights.size
+  proved require every target in targets { target < table.size() }
   claim result.total() == weights.sum()
+  claim every path: List<L> { result.has(path) == table.paths().has(path) }
+  claim every path: List<L> {
+    result.weight_of(path) == weight_on(path, targets.map(target => table.paths()[target]), weights)
+  }
 
   layout = table.lay_out()
   var self_weights = List<Weight>.filled(layout.shape.size(), 0)
-  for at, weight in weights { self_weights[layout.nodes[targets[at]]] += weight }
+  spec moved = targets.map(target => table.paths()[target])
+  for at, weight in weights {
+    invariant self_weights.size == layout.shape.size() and self_weights.sum() == weights[..at].sum()
+    invariant every path: List<L> {
+      weight_on(path, layout.shape.paths(), self_weights)
+        == weight_on(path, moved[..at], weights[..at])
+    }
+
+    spec before = self_weights
+    proof weight_of_one_more(moved, weights, at)
+    self_weights[layout.nodes[targets[at]]] += weight
+    proof weight_after_adding(layout.shape.paths(), before, self_weights, layout.nodes[targets[at]])
+  }
 
   totals = add_up(layout.shape.first_child, self_weights)
   Tree { shape: take layout.shape, self_weights, totals }

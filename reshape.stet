@@ -76,6 +76,10 @@ pub fn Tree.focused(self, label: L) -> Focus<L> {
   outside.credit(root, @self_weights[root])
   for at in 1..@size() {
     invariant inside.total + outside.total == @self_weights[..at].sum()
+    invariant targets.size == at and has_label.size == at
+    invariant every node, target in targets {
+      target < if has_label[node] { inside.weights.size } else { outside.weights.size }
+    }
 
     parent = @shape.parent(at)
     is_outermost = not has_label[parent] and @shape.label(at) == label

@@ -20,6 +20,15 @@ pub type PathTable<L: Key + Ordered + Copy + Owned> {
   claim every step, path in @path_numbers { root < path < @steps.size and @steps[path] == step }
   claim every path in 1..@steps.size { @path_numbers.get(@steps[path]) == path }
 
+// The labels of each numbered path.
+pub spec fn PathTable.paths(self) -> List<List<L>> {
+  opaque
+
+  claim spells(@steps, @label_numbers.keys(), result)
+
+  paths_of(@steps, @label_numbers.keys())
+}
+
 pub fn PathTable.new() -> PathTable<L> {
   claim result.size() == 1
 
@@ -32,22 +41,35 @@ pub fn PathTable.size(self) -> Size { @steps.size }
 pub fn PathTable.extend(edit self, parent: Size, label: L) -> Size {
   proved require parent < @size()
   claim result < @size() and old @size() <= @size()
+  claim @paths()[result] == (old self).paths()[parent] + [label]
+  claim @paths()
+    == if result < old @size() {
+      (old self).paths()
+    } else {
+      (old self).paths() + [@paths()[result]]
+    }
 
   next_label = @label_numbers.size
   step = Step { parent, label: @label_numbers.get_or_insert(label, next_label) }
   path = @path_numbers.get_or_insert(step, @steps.size)
   if path == @steps.size { @steps.push(step) }
+  proof growing_keeps_paths(old self, self)
   path
 }
 
 // Adds all of a shape's paths, and returns each node's number in this table.
 pub fn PathTable.add_shape(edit self, shape: Shape<L>) -> List<Size> {
   claim result.size == shape.size() and old @size() <= @size()
-  claim every path in result { path < @size() }
+  claim every node, path in result { path < @size() and @paths()[path] == shape.paths()[node] }
+  claim (old self).paths().is_prefix_of(@paths())
+  claim every path in old @size()..@size() { shape.paths().has(@paths()[path]) }
 
   var paths: List<Size> = [root]
   for node in 1..shape.size() {
-    invariant every path in paths { path < @size() }
+    invariant paths.size == node
+    invariant every done, path in paths { path < @size() and @paths()[path] == shape.paths()[done] }
+    invariant (old self).paths().is_prefix_of(@paths())
+    invariant every path in old @size()..@size() { shape.paths().has(@paths()[path]) }
 
     paths.push(@extend(paths[shape.parent(node)], shape.label(node)))
   }
@@ -69,6 +91,18 @@ pub type Shape<L: Key + Ordered + Copy + Owned> {
 
 Shape is Equal
 
+// The labels of each node's path.
+pub spec fn Shape.paths(self) -> List<List<L>> {
+  opaque
+
+  claim spells(@steps, @labels, result)
+  claim result.all_distinct(path => path) by {
+    paths_differ(@steps, @labels, paths_of(@steps, @labels))
+  }
+
+  paths_of(@steps, @labels)
+}
+
 // Every node but the root is in exactly one run of children, which comes after its parent.
 pub spec fn splits_into_runs(first_child: [Size], size: Int) -> Bool {
   first_child.size == size + 1
@@ -82,13 +116,28 @@ pub spec fn splits_into_runs(first_child: [Size], size: Int) -> Bool {
 pub data Layout<L: Key + Ordered + Copy + Owned> { shape: Shape<L>, nodes: List<Size> }
 
 pub fn PathTable.lay_out(self) -> Layout<L> {
-  claim result.nodes.size == @size()
+  claim result.nodes.size == @size() and result.shape.size() == @size()
+  claim every path, node in result.nodes {
+    node < @size() and result.shape.paths()[node] == @paths()[path]
+  }
+
+  claim every path in result.shape.paths() { @paths().has(path) }
 
   (labels, ranks) = rank_labels(@label_numbers)
   prove every path in 1..@steps.size { @path_numbers.get(@steps[path]) == path }
-  order = order_by_level(@steps, ranks)
-  shape = Shape { labels, steps: take order.steps, first_child: take order.first_child }
-  Layout { shape, nodes: take order.nodes }
+  Levels { steps, first_child, nodes } = order_by_level(@steps, ranks)
+  shape = Shape { labels, steps, first_child }
+  proof renumbering_keeps_paths(
+    @steps,
+    @label_numbers.keys(),
+    @paths(),
+    shape.steps,
+    shape.labels,
+    shape.paths(),
+    ranks,
+    nodes,
+  )
+  Layout { shape, nodes }
 }
 
 // Returns the labels in order, and for each label's number, its position among them.
@@ -125,6 +174,8 @@ fn order_by_level(table_steps: [Step], ranks: [Size]) -> Levels {
   claim is_rooted(result.steps, ranks.size) and is_in_order(result.steps)
   claim splits_into_runs(result.first_child, result.steps.size)
   claim marks_children(result.first_child, result.steps)
+  claim is_renumbered(table_steps, ranks, result.steps, result.nodes)
+  claim every node in 0..result.steps.size { result.nodes.has(node) }
 
   siblings = link_siblings(table_steps, ranks)
   var steps: List<Step> = [table_steps[root]], paths: List<Size> = [root]
@@ -231,13 +282,14 @@ pub fn Shape.size(self) -> Size { @steps.size }
 // The root has no parent and no label.
 pub fn Shape.parent(self, node: Size) -> Size {
   require node != root
-  claim result < node
+  claim result < node and @paths()[result] == @paths()[node][..@paths()[node].size - 1]
 
   @steps[node].parent
 }
 
 pub fn Shape.label(self, node: Size) -> read L {
   require node != root
+  claim @paths()[node] == @paths()[@steps[node].parent] + [result]
 
   @labels[@steps[node].label]
 }
@@ -252,12 +304,10 @@ pub fn Shape.label_number(self, node: Size) -> Size {
 pub fn Shape.child(self, parent: Size, label: L) -> Size? {
   proved require parent < @size()
   claim if result is some(node) {
-    root < node < @size() and @parent(node) == parent and @label(node) == label
+    node < @size() and @paths()[node] == @paths()[parent] + [label]
   }
 
-  claim every node in 1..@size() {
-    if @parent(node) == parent and @label(node) == label { result == node }
-  }
+  claim if result is none { not @paths().has(@paths()[parent] + [label]) }
 
   (first, end) = (@first_child[parent], @first_child[parent + 1])
   node = first + @steps[first..end].partition_point(step => @labels[step.label] < label)

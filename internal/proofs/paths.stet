@@ -109,3 +109,115 @@ spec fn is_partly_placed(
         and steps[node].label == rank_of(paths[node], table_steps, ranks)
     }
 }
+
+// Each path is its parent's, and then its own label.
+spec fn spells<L: Exact>(steps: [Step], labels: [L], paths: [List<L>]) -> Bool {
+  paths.size == steps.size
+    and (every at, path in paths { path.size <= at })
+    and every at in 1..steps.size {
+      paths[at] == paths[steps[at].parent] + [labels[steps[at].label]]
+    }
+}
+
+spec fn paths_of<L: Key + Ordered + Copy + Owned>(steps: [Step], labels: [L]) -> List<List<L>> {
+  require is_rooted(steps, labels.size)
+  decreases steps.size
+  claim spells(steps, labels, result)
+
+  if steps.size == 1 { return [[]] }
+  last = steps[steps.size - 1]
+  earlier = paths_of(steps[..steps.size - 1], labels)
+  earlier + [earlier[last.parent] + [labels[last.label]]]
+}
+
+proof fn paths_differ<L: Exact>(steps: [Step], labels: [L], paths: [List<L>]) {
+  require is_rooted(steps, labels.size),
+    is_in_order(steps),
+    labels.all_distinct(label => label),
+    spells(steps, labels, paths)
+  claim paths.all_distinct(path => path)
+
+  prove every later in 0..paths.size {
+    every earlier in 0..later { paths[earlier] != paths[later] }
+  } by {
+    two_paths_differ(steps, labels, paths, earlier, later)
+  }
+}
+
+proof fn two_paths_differ<L: Exact>(
+  steps: [Step],
+  labels: [L],
+  paths: [List<L>],
+  earlier: Int,
+  later: Int,
+) {
+  require is_rooted(steps, labels.size),
+    is_in_order(steps),
+    labels.all_distinct(label => label),
+    spells(steps, labels, paths)
+  require 0 <= earlier < later < steps.size
+  decreases later
+  claim paths[earlier] != paths[later]
+
+  if earlier > root {
+    (a, b) = (steps[earlier], steps[later])
+    if a.parent < b.parent { two_paths_differ(steps, labels, paths, a.parent, b.parent) }
+    prove paths[earlier][..paths[earlier].size - 1] == paths[a.parent]
+    prove paths[later][..paths[later].size - 1] == paths[b.parent]
+    prove paths[earlier].last() == labels[a.label] and paths[later].last() == labels[b.label]
+  }
+}
+
+// `nodes` says where each of a table's steps went, with its label changed to that label's rank.
+spec fn is_renumbered(table_steps: [Step], ranks: [Size], steps: [Step], nodes: [Size]) -> Bool {
+  nodes.size == table_steps.size and nodes[root] == root and every path in 1..table_steps.size {
+    root < nodes[path] < steps.size
+      and steps[nodes[path]].parent == nodes[table_steps[path].parent]
+      and steps[nodes[path]].label == rank_of(path, table_steps, ranks)
+  }
+}
+
+proof fn renumbering_keeps_paths<L: Exact>(
+  table_steps: [Step],
+  table_labels: [L],
+  table_paths: [List<L>],
+  steps: [Step],
+  labels: [L],
+  paths: [List<L>],
+  ranks: [Size],
+  nodes: [Size],
+) {
+  require is_rooted(table_steps, table_labels.size), spells(table_steps, table_labels, table_paths)
+  require is_rooted(steps, labels.size), spells(steps, labels, paths)
+  require ranks.size == table_labels.size, is_renumbered(table_steps, ranks, steps, nodes)
+  require every number, rank in ranks {
+    rank < labels.size and labels[rank] == table_labels[number]
+  }
+
+  claim every path, node in nodes { paths[node] == table_paths[path] }
+
+  prove every path in 0..nodes.size { paths[nodes[path]] == table_paths[path] }
+}
+
+// A shape has each prefix of each of its paths.
+pub proof fn has_prefixes<L: Key + Ordered + Copy + Owned>(shape: Shape<L>, path: [L], size: Int) {
+  require shape.paths().has(path), 0 <= size <= path.size
+  decreases path.size
+  claim shape.paths().has(path[..size])
+
+  if size < path.size and shape.paths().find(path) is some(node) {
+    prove shape.paths()[shape.steps[node].parent] == path[..path.size - 1]
+    has_prefixes(shape, path[..path.size - 1], size)
+  }
+}
+
+proof fn growing_keeps_paths<L: Key + Ordered + Copy + Owned>(
+  before: PathTable<L>,
+  after: PathTable<L>,
+) {
+  require before.steps.is_prefix_of(after.steps)
+  require before.label_numbers.keys().is_prefix_of(after.label_numbers.keys())
+  claim before.paths().is_prefix_of(after.paths())
+
+  prove every path in 0..before.size() { before.paths()[path] == after.paths()[path] }
+}
