@@ -63,13 +63,28 @@ pub fn Builder.add(edit self, path: [L], weight: Weight) fails TooHeavy {
 pub fn Builder.add_tree(edit self, tree: Tree<L>) fails TooHeavy {
   claim fails == (old @total + tree.total() > Int.max_value())
   claim if succeeds { @total == old @total + tree.total() } else { identical(self, old self) }
+  claim if succeeds {
+    every path: List<L> {
+      @has(path) == ((old self).has(path) or tree.has(path))
+        and @weight_of(path) == (old self).weight_of(path) + tree.weight_of(path)
+    }
+  }
 
   if not @has_room_for(tree.total()) { fail TooHeavy {} }
   targets = @table.add_shape(tree.shape)
   @weights.grow_to(@table.size(), 0)
+  proof weight_of_new_paths((old @table).paths(), old @weights, @table.paths(), @weights)
+  spec grown = @table
+  prove every path: List<L> { @has(path) == ((old self).has(path) or tree.has(path)) }
   for node, weight in tree.self_weights {
-    invariant @total == old @total + tree.self_weights[..node].sum()
+    invariant @total == old @total + tree.self_weights[..node].sum() and identical(@table, grown)
+    invariant every path: List<L> {
+      @weight_of(path)
+        == (old self).weight_of(path)
+          + weight_on(path, tree.shape.paths()[..node], tree.self_weights[..node])
+    }
 
+    proof weight_of_one_more(tree.shape.paths(), tree.self_weights, node)
     @credit(targets[node], weight)
   }
 }
@@ -125,6 +140,12 @@ spec fn weight_given<L: Exact>(path: [L], weighted: [(List<L>, Weight)]) -> Int 
 pub fn Tree.merged(self, other: Tree<L>) -> Tree<L> fails TooHeavy {
   claim fails == (@total() + other.total() > Int.max_value())
   claim if succeeds { result.total() == @total() + other.total() }
+  claim if succeeds {
+    every path: List<L> {
+      result.has(path) == (@has(path) or other.has(path))
+        and result.weight_of(path) == @weight_of(path) + other.weight_of(path)
+    }
+  }
 
   var builder = Builder<L>.new()
   builder.add_tree(self)
