@@ -41,6 +41,20 @@ pub spec fn Tree.weight_of(self, path: [L]) -> Int {
   weight_on(path, @shape.paths(), @self_weights)
 }
 
+// So `has` and `weight_of` say all that there is to say about a tree.
+pub proof fn equal_by_paths<L: Key + Ordered + Copy + Owned>(a: Tree<L>, b: Tree<L>) {
+  claim (a == b) == every path: List<L> {
+    a.has(path) == b.has(path) and a.weight_of(path) == b.weight_of(path)
+  }
+
+  if every path: List<L> {
+    a.has(path) == b.has(path) and a.weight_of(path) == b.weight_of(path)
+  } {
+    paths.same_paths_make_one_shape(a.shape, b.shape)
+    same_shape_and_weights(a, b)
+  }
+}
+
 // Adds up the weights that are at the same position as this path.
 spec fn weight_on<L: Exact>(path: [L], paths: [List<L>], weights: [Int]) -> Int {
   require paths.size == weights.size

@@ -1,7 +1,7 @@
 // The paths of a tree, without their weights. A PathTable collects them in any order, and then lays
 // them out as a Shape. Both are flat lists, so that no depth of path can overflow the stack.
 
-part proofs/paths
+part proofs/paths, proofs/same_shape
 
 // The empty path has this number in every PathTable and every Shape.
 pub const root = 0
@@ -15,7 +15,7 @@ pub type PathTable<L: Key + Ordered + Copy + Owned> {
   path_numbers: Map<Step, Size>,
   steps: List<Step>,
 }
-  claim is_rooted(@steps, @label_numbers.size)
+  claim is_rooted(@steps, @label_numbers.size) and uses_every_label(@steps, @label_numbers.size)
   claim every number, entry in @label_numbers.entry_list() { entry.value == number }
   claim every step, path in @path_numbers { root < path < @steps.size and @steps[path] == step }
   claim every path in 1..@steps.size { @path_numbers.get(@steps[path]) == path }
@@ -86,7 +86,7 @@ pub type Shape<L: Key + Ordered + Copy + Owned> {
   pub readonly first_child: List<Size>,
 }
   claim is_rooted(@steps, @labels.size) and splits_into_runs(@first_child, @steps.size)
-  claim is_ascending(@labels) and is_in_order(@steps)
+  claim is_ascending(@labels) and is_in_order(@steps) and uses_every_label(@steps, @labels.size)
   claim @first_child.size == @steps.size + 1 and marks_children(@first_child, @steps)
 
 Shape is Equal
@@ -126,6 +126,7 @@ pub fn PathTable.lay_out(self) -> Layout<L> {
   (labels, ranks) = rank_labels(@label_numbers)
   prove every path in 1..@steps.size { @path_numbers.get(@steps[path]) == path }
   Levels { steps, first_child, nodes } = order_by_level(@steps, ranks)
+  proof renumbering_keeps_labels(@steps, steps, ranks, nodes)
   shape = Shape { labels, steps, first_child }
   proof renumbering_keeps_paths(
     @steps,
@@ -148,7 +149,7 @@ fn rank_labels<L: Key + Ordered + Copy + Owned>(numbers: Map<L, Size>) -> (List<
     rank < numbers.size and result.0[rank] == numbers.keys()[number]
   }
 
-  claim result.1.all_distinct(rank => rank)
+  claim result.1.all_distinct(rank => rank) and every rank in 0..numbers.size { result.1.has(rank) }
 
   labels = numbers.keys().sorted()
   prove is_ascending(labels)

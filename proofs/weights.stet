@@ -68,3 +68,27 @@ proof fn weight_of_node<L: Key + Ordered + Copy + Owned>(tree: Tree<L>, at: Int)
   require 0 <= at < tree.size()
   claim tree.weight_of(tree.shape.paths()[at]) == tree.self_weights[at]
 }
+
+proof fn same_shape_and_weights<L: Key + Ordered + Copy + Owned>(a: Tree<L>, b: Tree<L>) {
+  require a.shape == b.shape, every path: List<L> { a.weight_of(path) == b.weight_of(path) }
+  claim a == b
+
+  prove every at in 0..a.size() { a.self_weights[at] == b.self_weights[at] } by {
+    weight_of_node(a, at)
+    weight_of_node(b, at)
+  }
+
+  same_totals(a, b, root)
+}
+
+proof fn same_totals<L: Key + Ordered + Copy + Owned>(a: Tree<L>, b: Tree<L>, from: Int) {
+  require a.shape == b.shape, a.self_weights == b.self_weights, 0 <= from <= a.size()
+  decreases a.size() - from
+  claim every at in from..a.size() { a.totals[at] == b.totals[at] }
+
+  if from < a.size() {
+    same_totals(a, b, from + 1)
+    (first, end) = (a.shape.first_child[from], a.shape.first_child[from + 1])
+    prove a.totals[first..end] == b.totals[first..end]
+  }
+}

@@ -11,6 +11,12 @@ spec fn is_rooted(steps: [Step], label_count: Int) -> Bool {
     }
 }
 
+spec fn uses_every_label(steps: [Step], label_count: Int) -> Bool {
+  every label in 0..label_count {
+    any path in 1..steps.size { steps[path].label == label }
+  }
+}
+
 spec fn is_ascending<L: Key + Ordered + Copy + Owned>(labels: [L]) -> Bool {
   every later in 0..labels.size {
     every earlier in 0..later { labels[earlier] < labels[later] }
@@ -220,4 +226,16 @@ proof fn growing_keeps_paths<L: Key + Ordered + Copy + Owned>(
   claim before.paths().is_prefix_of(after.paths())
 
   prove every path in 0..before.size() { before.paths()[path] == after.paths()[path] }
+}
+
+proof fn renumbering_keeps_labels(
+  table_steps: [Step],
+  steps: [Step],
+  ranks: [Size],
+  nodes: [Size],
+) {
+  require is_rooted(table_steps, ranks.size), uses_every_label(table_steps, ranks.size)
+  require is_renumbered(table_steps, ranks, steps, nodes),
+    every rank in 0..ranks.size { ranks.has(rank) }
+  claim uses_every_label(steps, ranks.size)
 }
