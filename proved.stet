@@ -1,0 +1,102 @@
+// The rules that are about several calls. This file is only here for its proofs, and has no
+// `pub module` line, so the package's users can't import it.
+
+import ./calltree { Builder, Recorder, TooHeavy, Tree, Weight }
+
+type Paths<L> = List<(List<L>, Weight)>
+
+// A merge is again the tree of some paths, so this covers any number of trees in any grouping.
+pub proof fn merging_joins_paths<L: Key + Ordered + Copy + Owned>(
+  a: Tree<L>,
+  b: Tree<L>,
+  a_paths: Paths<L>,
+  b_paths: Paths<L>,
+) {
+  require a.is_built_from(a_paths), b.is_built_from(b_paths)
+  claim if a.merged(b) returns both { both.is_built_from(a_paths + b_paths) }
+}
+
+// The order in which the paths came makes no difference.
+pub proof fn order_is_ignored<L: Key + Ordered + Copy + Owned>(
+  a: Tree<L>,
+  b: Tree<L>,
+  a_paths: Paths<L>,
+  b_paths: Paths<L>,
+) {
+  require a.is_built_from(a_paths), b.is_built_from(b_paths), is_permutation(a_paths, b_paths)
+  claim a == b
+
+  prove every path: List<L> { a.weight_of(path) == b.weight_of(path) } by {
+    permutation_sum(a_paths, b_paths, pair => if pair.0 == path { pair.1 } else { 0 })
+  }
+
+  permutation_has_same_items(a_paths, b_paths)
+  calltree.equal_by_paths(a, b)
+}
+
+// Deal some paths out into parts in any way, and merge the parts' trees. That gives the tree of all
+// the paths, whether it's done two at a time or through a Builder.
+pub fn merge_parts<L: Key + Ordered + Copy + Owned>(all: Paths<L>, parts: [Paths<L>]) -> Bool
+    fails TooHeavy {
+  proved require is_permutation(parts.flat_map(part => part), all)
+  claim if succeeds { result } else { all.sum(pair => pair.1) > Int.max_value() }
+
+  proof permutation_sum(parts.flat_map(part => part), all, pair => pair.1)
+  var merged = Tree<L>.of_paths([]), builder = Builder<L>.new()
+  for at, paths in parts {
+    invariant merged.total() == parts[..at].flat_map(part => part).sum(pair => pair.1)
+      and builder.total == merged.total()
+    invariant merged.is_built_from(parts[..at].flat_map(part => part))
+    invariant every path: List<L> {
+      builder.has(path) == merged.has(path) and builder.weight_of(path) == merged.weight_of(path)
+    }
+
+    proof part_of_the_weight(parts, at)
+    tree = Tree<L>.of_paths(paths)
+    proof merging_joins_paths(merged, tree, parts[..at].flat_map(part => part), paths)
+    merged = merged.merged(tree)
+    builder.add_tree(tree)
+  }
+
+  (whole, gathered) = (Tree<L>.of_paths(all), builder.tree())
+  proof order_is_ignored(merged, whole, parts.flat_map(part => part), all)
+  proof calltree.equal_by_paths(merged, gathered)
+  merged == whole and gathered == whole
+}
+
+proof fn part_of_the_weight<L: Key + Ordered + Copy + Owned>(parts: [Paths<L>], at: Int) {
+  require 0 <= at < parts.size
+
+  spec done = parts[..at].flat_map(part => part)
+  claim done.sum(pair => pair.1) + parts[at].sum(pair => pair.1)
+    <= parts.flat_map(part => part).sum(pair => pair.1)
+
+  rest = parts[at + 1..].flat_map(part => part)
+  prove parts.flat_map(part => part) == done + parts[at] + rest
+  prove rest.sum(pair => pair.1) >= 0
+}
+
+// Generic code is only proved for the types and closures that it's given. So these make every call
+// that has a claim, with Int labels and with Text ones.
+pub fn for_ints(paths: Paths<Int>, label: Int, number: Size) {
+  call_everything(paths, label, number)
+}
+
+pub fn for_texts(paths: Paths<Text>, label: Text, number: Size) {
+  call_everything(paths, label, number)
+}
+
+fn call_everything<L: Key + Ordered + Copy + Owned>(paths: Paths<L>, label: L, number: Size) {
+  _ = merge_parts(paths, [paths])
+  tree = Tree<L>.of_paths(paths)
+  _ = tree.find([label])?.path()
+  _ = tree.root().children()
+  _ = tree.pruned(number).pruned_to_depth(number).pruned_where(node => node.label() == label)
+  _ = tree.inverted().collapsed().collapsed_direct().focused(label)
+
+  var recorder = Recorder<L>.new()
+  recorder.begin(label, 0)
+  _ = recorder.tree_at(number)
+  recorder.end(label, number)
+  _ = recorder.tree()
+}
