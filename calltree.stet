@@ -7,7 +7,7 @@ pub module
 
 must terminate
 
-part builder, compare, recorder, reshape, walk, proofs/weights
+part builder, compare, recorder, reshape, walk, proofs/pruning, proofs/weights
 
 import ./internal/loops
 import ./internal/paths { PathTable, Shape, root }
@@ -40,6 +40,8 @@ pub spec fn Tree.has(self, path: [L]) -> Bool { @shape.paths().has(path) }
 pub spec fn Tree.weight_of(self, path: [L]) -> Int {
   weight_on(path, @shape.paths(), @self_weights)
 }
+
+spec fn Tree.path(self, at: Int) -> List<L> { @shape.paths()[at] }
 
 // So `has` and `weight_of` say all that there is to say about a tree.
 pub proof fn equal_by_paths<L: Key + Ordered + Copy + Owned>(a: Tree<L>, b: Tree<L>) {

@@ -6,16 +6,28 @@ part of calltree
 // Removes each node whose total is less than `min_total`, as `pruned_where` does.
 pub fn Tree.pruned(self, min_total: Weight) -> Tree<L> {
   claim result.total() == @total()
+  claim result.is_pruning_of(self)
+  claim every at in 1..@size() { result.has(@path(at)) == (@totals[at] >= min_total) }
 
-  @pruned_where(node => node.total() < min_total)
+  pruned = @pruned_where(node => node.total() < min_total)
+  prove every at in 1..@size() { @totals[at] <= @totals[@shape.parent_of(at)] } by {
+    child_is_no_heavier(self, at)
+  }
+
+  prove every at in 1..@size() { pruned.has(@path(at)) == (@totals[at] >= min_total) }
+  pruned
 }
 
 // Removes each node whose path has more than `depth` labels, as `pruned_where` does.
 pub fn Tree.pruned_to_depth(self, depth: Size) -> Tree<L> {
   claim result.total() == @total()
+  claim result.is_pruning_of(self)
+  claim every at in 0..@size() { result.has(@path(at)) == (@path(at).size <= depth) }
 
   kept = @shape.size_to_depth(depth)
-  @pruned_where(node => node.at >= kept)
+  pruned = @pruned_where(node => node.at >= kept)
+  prove every at in 0..@size() { pruned.has(@path(at)) == (at < kept) }
+  pruned
 }
 
 // Removes each node that `should_prune` picks, with all that's below it, and adds its total to its
@@ -23,18 +35,76 @@ pub fn Tree.pruned_to_depth(self, depth: Size) -> Tree<L> {
 // about the root, which always survives, or about a node whose parent has gone.
 pub fn Tree.pruned_where(self, should_prune: fn(Node<L>) -> Bool) -> Tree<L> {
   claim result.total() == @total()
+  claim result.is_pruning_of(self)
+  claim every at in 1..@size() {
+    result.has(@path(at))
+      == (result.has(@path(@shape.parent_of(at))) and not should_prune(@node(at)))
+  }
 
   var table = PathTable<L>.new(), targets: List<Size> = [root], survives: List<Bool> = [true]
+  spec var heirs: List<Int> = [root]
   for at in 1..@size() {
+    invariant targets.size == at
+      and heirs.size == at
+      and survives.size == at
+      and are_heirs(self, survives, heirs)
+    invariant every node in 1..at {
+      survives[node] == (survives[@shape.parent_of(node)] and not should_prune(@node(node)))
+    }
+
+    invariant every node, target in targets {
+      target < table.size() and table.paths()[target] == @path(heirs[node])
+    }
+
+    invariant every path in table.paths() {
+      any node in 0..at { survives[node] and path == @path(node) }
+    }
+
     parent = @shape.parent(at)
     is_kept = survives[parent] and not should_prune(@node(at))
     survives.push(is_kept)
+    spec heirs = heirs + [if is_kept { at } else { heirs[parent] }]
     targets.push(
       if is_kept { table.extend(targets[parent], @shape.label(at)) } else { targets[parent] }
     )
   }
 
-  assemble(table, targets, @self_weights)
+  pruned = assemble(table, targets, @self_weights)
+  prove every at in 0..@size() { pruned.has(@path(at)) == survives[at] }
+  proof heirs_make_a_pruning(
+    pruned,
+    self,
+    survives,
+    heirs,
+    targets.map(target => table.paths()[target]),
+  )
+  pruned
+}
+
+// The tree has the root and some more of the source's nodes. Each has the self weight that it had,
+// plus the totals of those of its children that have gone.
+pub spec fn Tree.is_pruning_of(self, source: Tree<L>) -> Bool {
+  @has([])
+    and (every path: List<L> {
+      if @has(path) { source.has(path) }
+    })
+    and every at in 0..source.size() {
+      if @has(source.path(at)) {
+        @weight_of(source.path(at))
+          == source.self_weights[at] + @lost_below(source, at, source.size())
+      }
+    }
+}
+
+// Adds up the totals of a source node's children that this tree lacks, among the nodes before
+// `end`.
+spec fn Tree.lost_below(self, source: Tree<L>, at: Int, end: Int) -> Int {
+  require end <= source.size()
+
+  range_list(1, end).sum(child => {
+    is_lost = source.shape.parent_of(child) == at and not @has(source.path(child))
+    if is_lost { source.totals[child] } else { 0 }
+  })
 }
 
 // Reverses each path that has a self weight. The top level then has each label's self weight from

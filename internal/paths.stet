@@ -280,6 +280,8 @@ fn link_siblings(steps: [Step], ranks: [Size]) -> Siblings {
 
 pub fn Shape.size(self) -> Size { @steps.size }
 
+pub spec fn Shape.parent_of(self, node: Int) -> Int { @steps[node].parent }
+
 // The root has no parent and no label.
 pub fn Shape.parent(self, node: Size) -> Size {
   require node != root
@@ -317,8 +319,16 @@ pub fn Shape.child(self, parent: Size, label: L) -> Size? {
 
 // Counts the nodes whose paths have at most `depth` labels. They're the ones that come first.
 pub fn Shape.size_to_depth(self, depth: Size) -> Size {
+  claim every node, path in @paths() { (node < result) == (path.size <= depth) }
+
   var size: Size = 1
-  for _ in 0..min(depth, @size()) { size = @first_child[size] }
+  for _level in 0..min(depth, @size()) {
+    invariant size <= @size()
+      and every node, path in @paths() { (node < size) == (path.size <= _level) }
+
+    size = @first_child[size]
+  }
+
   size
 }
 

@@ -1,0 +1,155 @@
+// The code moves each pruned node's self weight to its *heir*, which is the nearest node above it
+// that survives. These lemmas show that that's the same as moving each pruned child's total.
+
+part of calltree
+
+// These say which of the first nodes survive, and give their heirs. A survivor is its own heir.
+spec fn are_heirs<L: Key + Ordered + Copy + Owned>(
+  tree: Tree<L>,
+  survives: [Bool],
+  heirs: [Int],
+) -> Bool {
+  1 <= heirs.size <= tree.size()
+    and survives.size == heirs.size
+    and survives[root]
+    and heirs[root] == root
+    and (every at, heir in heirs { 0 <= heir <= at and survives[heir] })
+    and every at in 1..heirs.size {
+      parent = tree.shape.parent_of(at)
+      if survives[at] { survives[parent] and heirs[at] == at } else { heirs[at] == heirs[parent] }
+    }
+}
+
+proof fn heirs_make_a_pruning<L: Key + Ordered + Copy + Owned>(
+  pruned: Tree<L>,
+  tree: Tree<L>,
+  survives: [Bool],
+  heirs: [Int],
+  moved: [List<L>],
+) {
+  require are_heirs(tree, survives, heirs), heirs.size == tree.size(), moved.size == tree.size()
+  require every at in 0..tree.size() {
+    pruned.has(tree.path(at)) == survives[at] and moved[at] == tree.path(heirs[at])
+  }
+
+  require every path: List<L> {
+    if pruned.has(path) { tree.has(path) }
+  }
+
+  require every path: List<L> {
+    pruned.weight_of(path) == weight_on(path, moved, tree.self_weights)
+  }
+
+  claim pruned.is_pruning_of(tree)
+
+  prove every at in 0..tree.size() {
+    if survives[at] {
+      pruned.weight_of(tree.path(at))
+        == tree.self_weights[at] + pruned.lost_below(tree, at, tree.size())
+    }
+  } by {
+    is_inherited = range_list(0, tree.size()).map(node => heirs[node] == at and node != at)
+    sum_differs_at(
+      range_list(0, tree.size()),
+      at,
+      node => share(tree.path(at), moved, tree.self_weights, node),
+      node => if is_inherited[node] { tree.self_weights[node] } else { 0 },
+    )
+    prove weight_on(tree.path(at), moved, tree.self_weights)
+      == tree.self_weights[at] + sum_of_picked(tree.self_weights, is_inherited, tree.size())
+    totals_of_picked(tree, is_inherited, tree.size())
+    totals_of_inherited(pruned, tree, at, is_inherited, tree.size())
+  }
+}
+
+// A node that `at` inherits from is either its own pruned child, or the child of another such node.
+proof fn totals_of_inherited<L: Key + Ordered + Copy + Owned>(
+  pruned: Tree<L>,
+  tree: Tree<L>,
+  at: Int,
+  is_inherited: [Bool],
+  end: Int,
+) {
+  require is_inherited.size == tree.size(), 1 <= end <= tree.size(), 0 <= at < tree.size()
+  require not is_inherited[root], not is_inherited[at]
+  require every child in 1..tree.size() {
+    parent = tree.shape.parent_of(child)
+    is_inherited[child]
+      == (is_inherited[parent] or (parent == at and not pruned.has(tree.path(child))))
+  }
+
+  decreases end
+  claim sum_of_picked(tree.totals, is_inherited, end)
+    == sum_below_picked(tree, is_inherited, end) + pruned.lost_below(tree, at, end)
+
+  if end > 1 { totals_of_inherited(pruned, tree, at, is_inherited, end - 1) }
+}
+
+spec fn sum_of_picked(weights: [Int], is_picked: [Bool], end: Int) -> Int {
+  require end <= weights.size, end <= is_picked.size
+
+  range_list(0, end).sum(at => if is_picked[at] { weights[at] } else { 0 })
+}
+
+// The totals of the nodes before `end` whose parents are picked.
+spec fn sum_below_picked<L: Key + Ordered + Copy + Owned>(
+  tree: Tree<L>,
+  is_picked: [Bool],
+  end: Int,
+) -> Int {
+  require is_picked.size == tree.size(), end <= tree.size()
+
+  range_list(1, end)
+    .sum(at => if is_picked[tree.shape.parent_of(at)] { tree.totals[at] } else { 0 })
+}
+
+// The totals of any nodes are their self weights plus their children's totals.
+proof fn totals_of_picked<L: Key + Ordered + Copy + Owned>(
+  tree: Tree<L>,
+  is_picked: [Bool],
+  end: Int,
+) {
+  require is_picked.size == tree.size(), 0 <= end <= tree.size()
+  decreases end
+  claim sum_of_picked(tree.totals, is_picked, end)
+    == sum_of_picked(tree.self_weights, is_picked, end)
+      + sum_below_picked(tree, is_picked, tree.shape.first_child[end])
+
+  if end > 0 {
+    totals_of_picked(tree, is_picked, end - 1)
+    totals_of_children(tree, is_picked, end - 1, tree.shape.first_child[end])
+  }
+}
+
+proof fn totals_of_children<L: Key + Ordered + Copy + Owned>(
+  tree: Tree<L>,
+  is_picked: [Bool],
+  parent: Int,
+  end: Int,
+) {
+  spec first = tree.shape.first_child[parent]
+
+  require is_picked.size == tree.size(), 0 <= parent < tree.size()
+  require first <= end <= tree.shape.first_child[parent + 1]
+  decreases end
+
+  claim sum_below_picked(tree, is_picked, end)
+    == sum_below_picked(tree, is_picked, first)
+      + if is_picked[parent] { tree.totals[first..end].sum() } else { 0 }
+
+  if end > first {
+    totals_of_children(tree, is_picked, parent, end - 1)
+    prove tree.shape.parent_of(end - 1) == parent
+  }
+}
+
+proof fn child_is_no_heavier<L: Key + Ordered + Copy + Owned>(tree: Tree<L>, at: Int) {
+  require root < at < tree.size()
+  claim tree.totals[at] <= tree.totals[tree.shape.parent_of(at)]
+
+  parent = tree.shape.parent_of(at)
+  (first, end) = (tree.shape.first_child[parent], tree.shape.first_child[parent + 1])
+  prove first <= at < end
+  prove tree.totals[first..end].sum()
+    == tree.totals[first..at].sum() + tree.totals[at] + tree.totals[at + 1..end].sum()
+}
