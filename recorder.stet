@@ -40,10 +40,19 @@ pub type Recorder<L: Key + Ordered + Copy + Owned> {
   pub readonly latest: Int,
 }
   claim @open_paths.size == @open.size
-  claim every path in @open_paths { path < @builder.weights.size }
+  claim every depth, path in @open_paths {
+    path < @builder.weights.size and @builder.table.paths()[path] == @open[..depth + 1]
+  }
+
+// These say what's been recorded up to the latest event, as a Tree's do.
+pub spec fn Recorder.has(self, path: [L]) -> Bool { @builder.has(path) }
+pub spec fn Recorder.weight_of(self, path: [L]) -> Int { @builder.weight_of(path) }
 
 pub fn Recorder.new() -> Recorder<L> {
   claim result.total() == 0 and result.open.is_empty() and result.latest == Int.min_value()
+  claim every path: List<L> {
+    result.has(path) == path.is_empty() and result.weight_of(path) == 0
+  }
 
   Recorder { builder: Builder.new(), open: [], open_paths: [], latest: Int.min_value() }
 }
@@ -58,6 +67,13 @@ pub fn Recorder.begin(edit self, label: L, at: Int) fails EventError {
   claim if fails { identical(self, old self) }
   claim if succeeds {
     identical(@open, old @open + [label]) and @latest == at and @total() == (old self).total_at(at)
+  }
+
+  claim if succeeds {
+    every path: List<L> {
+      @has(path) == ((old self).has(path) or path == @open)
+        and @weight_of(path) == (old self).weight_at(path, at)
+    }
   }
 
   elapsed = @time_until(at)
@@ -79,6 +95,12 @@ pub fn Recorder.end(edit self, label: L, at: Int) fails EventError {
       and @total() == (old self).total_at(at)
   }
 
+  claim if succeeds {
+    every path: List<L> {
+      @has(path) == (old self).has(path) and @weight_of(path) == (old self).weight_at(path, at)
+    }
+  }
+
   elapsed = @time_until(at)
   innermost = @open.last() else fail EventError.nothing_open
   if innermost != label { fail EventError.mismatched }
@@ -94,6 +116,11 @@ pub fn Recorder.tree(self) -> Tree<L> fails Unfinished {
   claim succeeds == @open.is_empty()
   claim if fails unfinished { unfinished.count == @open.size }
   claim if succeeds { result.total() == @total() }
+  claim if succeeds {
+    every path: List<L> {
+      result.has(path) == @has(path) and result.weight_of(path) == @weight_of(path)
+    }
+  }
 
   if not @open.is_empty() { fail Unfinished { count: @open.size } }
   @builder.tree()
@@ -105,6 +132,11 @@ pub fn Recorder.tree_at(self, at: Int) -> Tree<L> fails EventError {
   claim succeeds == @can_reach(at)
   claim if fails error { error == @time_error(at) }
   claim if succeeds { result.total() == @total_at(at) }
+  claim if succeeds {
+    every path: List<L> {
+      result.has(path) == @has(path) and result.weight_of(path) == @weight_at(path, at)
+    }
+  }
 
   elapsed = @time_until(at)
   var builder = copy @builder
@@ -126,6 +158,11 @@ fn Recorder.time_until(self, at: Int) -> Weight {
 // The grand total once the clock has moved on to this time.
 pub spec fn Recorder.total_at(self, at: Int) -> Int {
   @total() + if @open.size > 0 { at - @latest } else { 0 }
+}
+
+// A path's self weight once the clock has moved on to this time. Only the open spans' path gains.
+pub spec fn Recorder.weight_at(self, path: [L], at: Int) -> Int {
+  @weight_of(path) + if @open.size > 0 and path == @open { at - @latest } else { 0 }
 }
 
 // The time isn't backdated, and the total still fits.
