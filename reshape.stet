@@ -112,20 +112,65 @@ spec fn Tree.lost_below(self, source: Tree<L>, at: Int, end: Int) -> Int {
 // It takes a step for each label of each reversed path, so collapse very deep recursion first.
 pub fn Tree.inverted(self) -> Tree<L> {
   claim result.total() == @total()
+  spec reversed = range_list(0, @size()).map(at => @inverted_path(at))
+  claim every path: List<L> {
+    result.has(path) == (any long in reversed { path.is_prefix_of(long) })
+      and result.weight_of(path) == weight_on(path, reversed, @self_weights)
+  }
 
   var table = PathTable<L>.new(), targets = List<Size>.filled(@size(), root)
   for node, weight in @self_weights {
+    invariant targets.size == @size() and every other, target in targets {
+      target < table.size()
+        and if other < node { table.paths()[target] == reversed[other] } else { target == root }
+    }
+
+    invariant every path in table.paths() {
+      any long in reversed { path.is_prefix_of(long) }
+    }
+
     if weight == 0 { continue }
     var at = node
     while at != root {
+      invariant targets.size == @size() and every other, target in targets {
+        target < table.size()
+          and if other < node {
+            table.paths()[target] == reversed[other]
+          } else {
+            other == node or target == root
+          }
+      }
+
+      invariant every path in table.paths() {
+        any long in reversed { path.is_prefix_of(long) }
+      }
+
+      invariant at < @size()
+        and table.paths()[targets[node]] + @path(at).reversed() == reversed[node]
       decreases at
 
       targets[node] = table.extend(targets[node], @shape.label(at))
       at = @shape.parent(at)
+      prove table.paths()[targets[node]] + @path(at).reversed() == reversed[node]
+      prove table.paths()[targets[node]].is_prefix_of(reversed[node])
     }
   }
 
-  assemble(table, targets, @self_weights)
+  prove targets.map(target => table.paths()[target]) == reversed
+  inverted = assemble(table, targets, @self_weights)
+  prove every path: List<L> {
+    every long in reversed {
+      if path.is_prefix_of(long) { inverted.has(path) }
+    }
+  } by {
+    paths.has_prefixes(inverted.shape, long, path.size)
+  }
+
+  inverted
+}
+
+spec fn Tree.inverted_path(self, at: Int) -> List<L> {
+  if @self_weights[at] > 0 { @path(at).reversed() } else { [] }
 }
 
 // Every node's self weight is in exactly one of these trees.
@@ -140,6 +185,17 @@ pub data Focus<L: Key + Ordered + Copy + Owned> {
 // path's weight still counts only once.
 pub fn Tree.focused(self, label: L) -> Focus<L> {
   claim result.tree.total() + result.left_out.total() == @total()
+  spec shortened = @shape.paths().map(path => from_first(label, path))
+  claim every path: List<L> {
+    result.tree.has(path) == shortened.has(path)
+      and result.tree.weight_of(path)
+        == if path.size == 0 { 0 } else { weight_on(path, shortened, @self_weights) }
+  }
+
+  claim every path: List<L> {
+    result.left_out.has(path) == (@has(path) and not path.has(label))
+      and result.left_out.weight_of(path) == if path.has(label) { 0 } else { @weight_of(path) }
+  }
 
   var inside = Builder<L>.new(), outside = Builder<L>.new()
   var targets: List<Size> = [root], has_label: List<Bool> = [false]
@@ -148,9 +204,36 @@ pub fn Tree.focused(self, label: L) -> Focus<L> {
     invariant inside.total + outside.total == @self_weights[..at].sum()
     invariant targets.size == at and has_label.size == at
     invariant every node, target in targets {
-      target < if has_label[node] { inside.weights.size } else { outside.weights.size }
+      has_label[node] == @path(node).has(label)
+        and if has_label[node] {
+          target < inside.weights.size and inside.table.paths()[target] == shortened[node]
+        } else {
+          target < outside.weights.size and outside.table.paths()[target] == @path(node)
+        }
     }
 
+    invariant every path: List<L> { inside.has(path) == shortened[..at].has(path) }
+    invariant every path: List<L> {
+      inside.weight_of(path)
+        == if path.size == 0 { 0 } else { weight_on(path, shortened[..at], @self_weights[..at]) }
+    }
+
+    invariant every path: List<L> {
+      outside.has(path) == (@shape.paths()[..at].has(path) and not path.has(label))
+    }
+
+    invariant every path: List<L> {
+      outside.weight_of(path)
+        == if path.has(label) {
+          0
+        } else {
+          weight_on(path, @shape.paths()[..at], @self_weights[..at])
+        }
+    }
+
+    proof weight_of_one_more(shortened, @self_weights, at)
+    proof weight_of_one_more(@shape.paths(), @self_weights, at)
+    proof from_first_of_longer(label, @path(@shape.parent_of(at)), @shape.label(at))
     parent = @shape.parent(at)
     is_outermost = not has_label[parent] and @shape.label(at) == label
     has_label.push(has_label[parent] or is_outermost)
@@ -161,6 +244,23 @@ pub fn Tree.focused(self, label: L) -> Focus<L> {
   }
 
   Focus { tree: inside.tree(), left_out: outside.tree() }
+}
+
+// The rest of a path from a label's first occurrence, which is empty if there's none.
+spec fn from_first<L: Key + Ordered + Copy + Owned>(label: L, path: [L]) -> List<L> {
+  path[path.find(label) else path.size..]
+}
+
+proof fn from_first_of_longer<L: Key + Ordered + Copy + Owned>(label: L, path: [L], last: L) {
+  claim (path + [last]).has(label) == (path.has(label) or last == label)
+  claim from_first(label, path + [last])
+    == if path.has(label) {
+      from_first(label, path) + [last]
+    } else if last == label {
+      [last]
+    } else {
+      []
+    }
 }
 
 // Folds all recursion, direct or not, so that no path has a label twice. Each path is read from its
