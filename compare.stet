@@ -37,7 +37,7 @@ pub fn Tree.compare_each<L: Key + Ordered + Copy + Owned, E>(
   var changes = List.filled(both.shape.size(), Change { before: none, after: none })
   for at, path in before_paths { changes[both.nodes[path]].before = @weights(at) }
   for at, path in after_paths { changes[both.nodes[path]].after = after.weights(at) }
-  both.shape.walk(_ => 0, (path, at) => visit(path, changes[at]))
+  both.shape.walk(both.shape.depth_first(), (path, at) => visit(path, changes[at]))
 }
 
 fn Tree.weights(self, at: Size) -> Weights {

@@ -12,7 +12,7 @@ pub fn Tree.walk<L: Key + Ordered + Copy + Owned, E>(
   visit: fn([L], Node<L>) fails E,
   order: Order = :by_label,
 ) fails E {
-  @shape.walk(at => @sort_key(at, order), (path, at) => visit(path, @node(at)))
+  @shape.walk(@visits(order), (path, at) => visit(path, @node(at)))
 }
 
 // Returns the paths that `Tree.of_paths` would make this tree from, in dictionary order. They're
@@ -28,9 +28,23 @@ pub fn Tree.weighted_paths(self) -> List<(List<L>, Weight)> {
   weighted
 }
 
-fn Tree.sort_key(self, at: Size, order: Order) -> Int {
+fn Tree.visits(self, order: Order) -> List<paths.Visit> {
+  claim paths.visits_each_once(@shape, result) and paths.is_depth_first(@shape, result)
+  claim every later in 1..result.size {
+    every earlier in 1..later {
+      (a, b) = (result[earlier].node, result[later].node)
+      if @shape.parent_of(a) == @shape.parent_of(b) {
+        if order is :heaviest_first and @totals[a] != @totals[b] {
+          @totals[a] > @totals[b]
+        } else {
+          @shape.label_of(a) < @shape.label_of(b)
+        }
+      }
+    }
+  }
+
   match order {
-    :by_label => 0
-    :heaviest_first => -@totals[at]
+    :by_label => @shape.depth_first()
+    :heaviest_first => @shape.depth_first(@totals)
   }
 }

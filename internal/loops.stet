@@ -18,7 +18,7 @@ pub fn loop_starts<L: Key + Ordered + Copy + Owned>(shape: Shape<L>) -> List<Siz
   // For each label, the nearest ancestor that has it, or the root if there's none.
   var latest = List<Size>.filled(shape.size(), root)
   var undos = List<Undo>()
-  for visit in shape.depth_first(_ => 0)[1..] {
+  for visit in shape.depth_first()[1..] {
     for undo in reverse undos[visit.depth - 1..] {
       slots[lengths[undo.node]] = undo.slot
       latest[shape.label_number(undo.node)] = undo.latest

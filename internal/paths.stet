@@ -1,7 +1,7 @@
 // The paths of a tree, without their weights. A PathTable collects them in any order, and then lays
 // them out as a Shape. Both are flat lists, so that no depth of path can overflow the stack.
 
-part proofs/paths, proofs/same_shape
+part proofs/paths, proofs/same_shape, proofs/visits
 
 // The empty path has this number in every PathTable and every Shape.
 pub const root = 0
@@ -281,6 +281,7 @@ fn link_siblings(steps: [Step], ranks: [Size]) -> Siblings {
 pub fn Shape.size(self) -> Size { @steps.size }
 
 pub spec fn Shape.parent_of(self, node: Int) -> Int { @steps[node].parent }
+pub spec fn Shape.label_of(self, node: Int) -> L { @labels[@steps[node].label] }
 
 // The root has no parent and no label.
 pub fn Shape.parent(self, node: Size) -> Size {
@@ -335,37 +336,60 @@ pub fn Shape.size_to_depth(self, depth: Size) -> Size {
 // The root's depth is 0.
 pub data Visit { node: Size, depth: Size }
 
-// Lists each node before its descendants. Siblings go by `key`, lowest first, and then by label.
-pub fn Shape.depth_first(self, key: fn(Size) -> Int) -> List<Visit> {
+// Lists each node before its descendants. Siblings go heaviest first if there's a weight for each
+// node, and otherwise or if they tie, by label.
+pub fn Shape.depth_first(self, weights: [Int] = []) -> List<Visit> {
+  require weights.is_empty() or weights.size == @size()
+  claim visits_each_once(self, result)
+  claim is_depth_first(self, result) and has_siblings_in_order(self, weights, result)
+
   var visits = List<Visit>(), pending: List<Visit> = [Visit { node: root, depth: 0 }]
-  for _ in 0..@size() {
+  for _done in 0..@size() {
+    invariant visits.size == _done and is_partly_visited(self, weights, visits, pending)
+
+    spec before = (visits, pending)
     visit = pending.pop() else panic("every node can be reached from the root")
     visits.push(visit)
     waiting = pending.size
-    for node in @first_child[visit.node]..@first_child[visit.node + 1] {
+    spec rest = pending
+    (first, end) = (@first_child[visit.node], @first_child[visit.node + 1])
+    for node in reverse first..end {
+      invariant pending.size == waiting + end - node and pending[..waiting] == rest
+      invariant every at in waiting..pending.size {
+        pending[at].node == end - 1 - (at - waiting) and pending[at].depth == visit.depth + 1
+      }
+
       pending.push(Visit { node, depth: visit.depth + 1 })
     }
 
-    pending[waiting..].sort_by(child => key(child.node))
-    pending[waiting..].reverse()
+    if not weights.is_empty() { pending[waiting..].sort_by(child => weights[child.node]) }
+    prove pending == rest + pending[waiting..]
+    proof one_more_visit(self, weights, before.0, before.1, pending[waiting..])
   }
 
+  proof pigeonhole_in_range(visits, visit => visit.node, 0, @size())
   visits
 }
 
-// Calls `visit` with each node's path and number, in the order of `depth_first`.
+// Calls `visit` with the path and number of each node that `depth_first` listed.
 pub fn Shape.walk<L: Key + Ordered + Copy + Owned, E>(
   self,
-  key: fn(Size) -> Int,
+  visits: [Visit],
   visit: fn([L], Size) fails E,
 ) fails E {
+  proved require are_nodes(self, visits) and is_depth_first(self, visits)
+
   var path = List<L>()
-  for next in @depth_first(key) {
+  for at, next in visits {
+    invariant path == @paths()[if at == 0 { root } else { visits[at - 1].node }]
+
     if next.node != root {
       path.truncate(next.depth - 1)
       path.push(@label(next.node))
     }
 
+    // This is the rule that callers rely on, since a claim can't name a closure's calls.
+    prove path == @paths()[next.node]
     visit(path, next.node)
   }
 }
