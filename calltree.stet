@@ -72,7 +72,7 @@ pub fn Tree.size(self) -> Size { @totals.size }
 
 // Returns the node of the empty path, which every tree has. Its total is the grand total.
 pub fn Tree.root(self) -> Node<L> {
-  claim result.total() == @total()
+  claim result.total() == @total() and result.path().is_empty()
 
   Node { tree: self, at: root }
 }
@@ -114,17 +114,26 @@ pub fn Node.total(self) -> Weight { @tree.totals[@at] }
 
 // Returns the last label of the path, or none for the root.
 pub fn Node.label(self) -> read L? {
+  claim result == @tree.path(@at).last()
+
   if @at == root { none } else { @tree.shape.label(@at) }
 }
 
 // Returns none for the root.
 pub fn Node.parent(self) -> Node<L>? {
+  spec path = @tree.path(@at)
+  claim if result is some(parent) {
+    path.size > 0 and @tree.path(parent.at) == path[..path.size - 1]
+  } else {
+    path.size == 0
+  }
+
   if @at == root { none } else { Node { tree: @tree, at: @tree.shape.parent(@at) } }
 }
 
 // Returns the labels that lead to this node, outermost first.
 pub fn Node.path(self) -> List<L> {
-  claim result == @tree.shape.paths()[@at]
+  claim result == @tree.path(@at)
 
   var path = List<L>(), at = @at
   while at != root {
@@ -141,21 +150,33 @@ pub fn Node.path(self) -> List<L> {
 }
 
 pub fn Node.is_leaf(self) -> Bool {
+  claim result == @children().is_empty()
+
   @tree.shape.first_child[@at] == @tree.shape.first_child[@at + 1]
 }
 
 // Returns the children in the order of their labels.
 pub fn Node.children(self) -> List<Node<L>> {
   claim @total() == @self_weight() + result.sum(child => child.total())
+  claim result.size == @tree.shape.first_child[@at + 1] - @tree.shape.first_child[@at]
+  claim every at in 1..@tree.size() {
+    result.any(child => child.at == at) == (@tree.shape.parent_of(at) == @at)
+  }
+
+  claim every i in 1..result.size {
+    @tree.shape.label_of(result[i - 1].at) < @tree.shape.label_of(result[i].at)
+  }
 
   (first, end) = (@tree.shape.first_child[@at], @tree.shape.first_child[@at + 1])
   var children = List<Node<L>>()
   for at in first..end {
     invariant children.sum(child => child.total()) == @tree.totals[first..at].sum()
+    invariant children.size == at - first and every i, child in children { child.at == first + i }
 
     children.push(Node { tree: @tree, at })
   }
 
+  prove every at in first..end { children[at - first].at == at }
   children
 }
 

@@ -29,15 +29,64 @@ pub fn Tree.compare_each<L: Key + Ordered + Copy + Owned, E>(
   after: Tree<L>,
   visit: fn([L], Change) fails E,
 ) fails E {
+  (both, changes) = @changes(after)
+  both.walk(both.depth_first(), (path, at) => visit(path, changes[at]))
+}
+
+// Returns the paths of both trees, and the Change for each.
+fn Tree.changes(self, after: Tree<L>) -> (Shape<L>, List<Change>) {
+  spec both = result.0.paths()
+  claim every path: List<L> { both.has(path) == (@has(path) or after.has(path)) }
+  claim result.1.size == both.size
+  claim @is_shown_by(both, result.1.map(change => change.before), @size())
+  claim after.is_shown_by(both, result.1.map(change => change.after), after.size())
+  claim result.1.sum(change => change.self_change()) == after.total() - @total()
+
   var table = PathTable<L>.new()
   before_paths = table.add_shape(@shape)
   after_paths = table.add_shape(after.shape)
-  both = table.lay_out()
+  layout = table.lay_out()
+  spec all = layout.shape.paths()
+  prove every at, path in before_paths { all[layout.nodes[path]] == @path(at) }
+  prove every at, path in after_paths { all[layout.nodes[path]] == after.path(at) }
 
-  var changes = List.filled(both.shape.size(), Change { before: none, after: none })
-  for at, path in before_paths { changes[both.nodes[path]].before = @weights(at) }
-  for at, path in after_paths { changes[both.nodes[path]].after = after.weights(at) }
-  both.shape.walk(both.shape.depth_first(), (path, at) => visit(path, changes[at]))
+  var changes = List.filled(layout.shape.size(), Change { before: none, after: none })
+  for at, path in before_paths {
+    invariant changes.size == all.size
+      and @is_shown_by(all, changes.map(change => change.before), at)
+    invariant every change in changes { change.after is none }
+    invariant changes.sum(change => change.self_change()) == -@self_weights[..at].sum()
+
+    prove changes[layout.nodes[path]].before is none
+    changes[layout.nodes[path]].before = @weights(at)
+  }
+
+  spec befores = changes.map(change => change.before)
+  for at, path in after_paths {
+    invariant changes.size == all.size
+      and after.is_shown_by(all, changes.map(change => change.after), at)
+    invariant changes.map(change => change.before) == befores
+    invariant changes.sum(change => change.self_change())
+      == after.self_weights[..at].sum() - @total()
+
+    prove changes[layout.nodes[path]].after is none
+    changes[layout.nodes[path]].after = after.weights(at)
+  }
+
+  (take layout.shape, changes)
+}
+
+// One side of a comparison has the weights of the nodes before `end`, and none for any other path.
+spec fn Tree.is_shown_by(self, paths: [List<L>], side: [Weights?], end: Int) -> Bool {
+  every row, path in paths {
+    if side[row] is some(shown) {
+      any at in 0..end {
+        path == @path(at) and shown.self_weight == @self_weights[at] and shown.total == @totals[at]
+      }
+    } else {
+      every at in 0..end { path != @path(at) }
+    }
+  }
 }
 
 fn Tree.weights(self, at: Size) -> Weights {

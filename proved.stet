@@ -91,7 +91,9 @@ fn call_everything<L: Key + Ordered + Copy + Owned>(paths: Paths<L>, label: L, n
   tree = Tree<L>.of_paths(paths)
   _ = tree.find([label])?.path()
   _ = tree.root().children()
+  _ = tree.root().parent()?.is_leaf()
   _ = tree.weighted_paths()
+  _ = tree.compare(tree)
   _ = tree.pruned(number).pruned_to_depth(number).pruned_where(node => node.label() == label)
   _ = tree.inverted().collapsed().collapsed_direct().focused(label)
 
