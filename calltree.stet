@@ -7,7 +7,7 @@ pub module
 
 must terminate
 
-part builder, compare, recorder, reshape, walk, proofs/pruning, proofs/weights
+part builder, compare, recorder, reshape, walk, proofs/folding, proofs/pruning, proofs/weights
 
 import ./internal/loops
 import ./internal/paths { PathTable, Shape, root }

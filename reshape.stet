@@ -268,39 +268,82 @@ proof fn from_first_of_longer<L: Key + Ordered + Copy + Owned>(label: L, path: [
 // `a b`. Self weight always stays with the label that had it. A path's prefixes are nodes too, so
 // `a b a c` also leaves a node `a b`, even if that has no weight.
 pub fn Tree.collapsed(self) -> Tree<L> {
+  spec shortened = @shape.paths().map(path => loops.without_loops(path))
   claim result.total() == @total()
+  claim every path: List<L> {
+    result.has(path) == shortened.has(path)
+      and result.weight_of(path) == weight_on(path, shortened, @self_weights)
+  }
+
+  claim every path: List<L> {
+    if result.has(path) { path.all_distinct(label => label) }
+  }
 
   starts = loops.loop_starts(@shape)
-  @folded(at => starts[at])
+  proof folding_gives(self, starts, shortened)
+  @folded(starts)
 }
 
 // Folds only a label that follows itself. So `a a b a` becomes `a b a`.
 pub fn Tree.collapsed_direct(self) -> Tree<L> {
+  spec shortened = @shape.paths().map(path => without_repeats(path))
   claim result.total() == @total()
+  claim every path: List<L> {
+    result.has(path) == shortened.has(path)
+      and result.weight_of(path) == weight_on(path, shortened, @self_weights)
+  }
 
-  @folded(at => {
-    parent = @shape.parent(at)
-    if parent != root and @shape.label_number(parent) == @shape.label_number(at) {
-      parent
-    } else {
-      at
-    }
-  })
+  into =
+    List<Size>.filled_by(@size(), at => if @repeats_parent(at) { @shape.parent(at) } else { at })
+  prove every at in 1..@size() {
+    without_repeats(@path(at))
+      == without_repeats(@path(@shape.parent_of(at)))
+        + if into[at] == at { [@shape.label_of(at)] } else { [] }
+  }
+
+  proof folding_gives(self, into, shortened)
+  @folded(into)
 }
 
-// `into` gives the ancestor that a node becomes part of, or the node itself if it stays.
-fn Tree.folded(self, into: fn(Size) -> Size) -> Tree<L> {
+fn Tree.repeats_parent(self, at: Size) -> Bool {
+  if at == root { return false }
+  parent = @shape.parent(at)
+  parent != root and @shape.label_number(parent) == @shape.label_number(at)
+}
+
+spec fn without_repeats<L: Key + Ordered + Copy + Owned>(path: [L]) -> List<L> {
+  claim result.size <= path.size
+
+  last = path.last() else return []
+  before = path[..path.size - 1]
+  without_repeats(before) + if before.last() == last { [] } else { [last] }
+}
+
+// For each node, `into` has the ancestor that it becomes part of, or the node itself if it stays.
+fn Tree.folded(self, into: [Size]) -> Tree<L> {
+  proved require into.size == @size() and every at, ancestor in into { ancestor <= at }
+  spec new_paths = folded_paths(self, into)
   claim result.total() == @total()
+  claim every path: List<L> {
+    result.has(path) == new_paths.has(path)
+      and result.weight_of(path) == weight_on(path, new_paths, @self_weights)
+  }
 
   var table = PathTable<L>.new(), targets: List<Size> = [root]
   for at in 1..@size() {
-    ancestor = into(at)
-    if ancestor == at {
+    invariant targets.size == at and every node, target in targets {
+      target < table.size() and table.paths()[target] == new_paths[node]
+    }
+
+    invariant every path in table.paths() { new_paths.has(path) }
+
+    if into[at] == at {
       targets.push(table.extend(targets[@shape.parent(at)], @shape.label(at)))
     } else {
-      targets.push(targets[ancestor])
+      targets.push(targets[into[at]])
     }
   }
 
+  prove targets.map(target => table.paths()[target]) == new_paths
   assemble(table, targets, @self_weights)
 }

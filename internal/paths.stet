@@ -281,6 +281,7 @@ fn link_siblings(steps: [Step], ranks: [Size]) -> Siblings {
 pub fn Shape.size(self) -> Size { @steps.size }
 
 pub spec fn Shape.parent_of(self, node: Int) -> Int { @steps[node].parent }
+pub spec fn Shape.number_of(self, node: Int) -> Int { @steps[node].label }
 pub spec fn Shape.label_of(self, node: Int) -> L { @labels[@steps[node].label] }
 
 // The root has no parent and no label.
