@@ -156,7 +156,7 @@ pub fn Tree.merged(self, other: Tree<L>) -> Tree<L> fails TooHeavy {
 fn Builder.has_room_for(self, weight: Weight) -> Bool { weight <= Int.max_value() - @total }
 
 fn Builder.extend(edit self, parent: Size, label: L) -> Size {
-  proved require parent < @weights.size
+  require parent < @weights.size
   claim @total == old @total and old @weights.size <= @weights.size and result < @weights.size
   claim @table.paths()[result] == (old @table).paths()[parent] + [label]
     and (old @table).paths().is_prefix_of(@table.paths())

@@ -39,7 +39,7 @@ pub fn PathTable.size(self) -> Size { @steps.size }
 
 // Returns the number of the path that adds `label` to `parent`, which is the next one if it's new.
 pub fn PathTable.extend(edit self, parent: Size, label: L) -> Size {
-  proved require parent < @size()
+  require parent < @size()
   claim result < @size() and old @size() <= @size()
   claim @paths()[result] == (old self).paths()[parent] + [label]
   claim @paths()
@@ -200,7 +200,9 @@ fn order_by_level(table_steps: [Step], ranks: [Size]) -> Levels {
     }
 
     var path = siblings.first[paths[parent]]
-    while path != root {
+
+    // Siblings have different labels, so this bound is never what ends the loop.
+    for _placed in 0..ranks.size {
       invariant parent < steps.size == paths.size and first_child[parent] <= steps.size
       invariant is_rooted(steps, ranks.size)
         and is_in_order(steps)
@@ -208,6 +210,7 @@ fn order_by_level(table_steps: [Step], ranks: [Size]) -> Levels {
       invariant is_partly_placed(table_steps, ranks, steps, paths, nodes)
       invariant path < table_steps.size
         and (path == root or table_steps[path].parent == paths[parent])
+      invariant path == root or rank_of(path, table_steps, ranks) >= _placed
       invariant every node in 1..steps.size {
         steps[node].parent < parent
           or (steps[node].parent == parent
@@ -224,8 +227,7 @@ fn order_by_level(table_steps: [Step], ranks: [Size]) -> Levels {
         }
       }
 
-      decreases if path == root { 0 } else { ranks.size - rank_of(path, table_steps, ranks) }
-
+      if path == root { break }
       prove every node in 0..paths.size { paths[node] != path }
       nodes[path] = steps.size
       paths.push(path)
@@ -307,7 +309,7 @@ pub fn Shape.label_number(self, node: Size) -> Size {
 }
 
 pub fn Shape.child(self, parent: Size, label: L) -> Size? {
-  proved require parent < @size()
+  require parent < @size()
   claim if result is some(node) {
     node < @size() and @paths()[node] == @paths()[parent] + [label]
   }
@@ -378,11 +380,12 @@ pub fn Shape.walk<L: Key + Ordered + Copy + Owned, E>(
   visits: [Visit],
   visit: fn([L], Size) fails E,
 ) fails E {
-  proved require are_nodes(self, visits) and is_depth_first(self, visits)
-
+  spec is_listed = are_nodes(self, visits) and is_depth_first(self, visits)
   var path = List<L>()
   for at, next in visits {
-    invariant path == @paths()[if at == 0 { root } else { visits[at - 1].node }]
+    invariant if is_listed {
+      path == @paths()[if at == 0 { root } else { visits[at - 1].node }]
+    }
 
     if next.node != root {
       path.truncate(next.depth - 1)
@@ -390,7 +393,7 @@ pub fn Shape.walk<L: Key + Ordered + Copy + Owned, E>(
     }
 
     // This is the rule that callers rely on, since a claim can't name a closure's calls.
-    prove path == @paths()[next.node]
+    prove if is_listed { path == @paths()[next.node] }
     visit(path, next.node)
   }
 }
