@@ -97,7 +97,6 @@ pub fn Builder.tree(self) -> Tree<L> {
   }
 
   targets = List<Size>.filled_by(@weights.size, path => path)
-  prove targets.map(target => @table.paths()[target]) == @table.paths()
   assemble(@table, targets, @weights)
 }
 

@@ -26,11 +26,8 @@ pub proof fn order_is_ignored<L: Key + Ordered + Copy + Owned>(
   require a.is_built_from(a_paths), b.is_built_from(b_paths), is_permutation(a_paths, b_paths)
   claim a == b
 
-  prove every path: List<L> { a.weight_of(path) == b.weight_of(path) } by {
-    permutation_sum(a_paths, b_paths, pair => if pair.0 == path { pair.1 } else { 0 })
-  }
+  prove every path: List<L> { a.weight_of(path) == b.weight_of(path) }
 
-  permutation_has_same_items(a_paths, b_paths)
   calltree.equal_by_paths(a, b)
 }
 
@@ -41,7 +38,6 @@ pub fn merge_parts<L: Key + Ordered + Copy + Owned>(all: Paths<L>, parts: [Paths
   proved require is_permutation(parts.flat_map(part => part), all)
   claim if succeeds { result } else { all.sum(pair => pair.1) > Int.max_value() }
 
-  proof permutation_sum(parts.flat_map(part => part), all, pair => pair.1)
   var merged = Tree<L>.of_paths([]), builder = Builder<L>.new()
   for at, paths in parts {
     invariant merged.total() == parts[..at].flat_map(part => part).sum(pair => pair.1)
@@ -70,10 +66,6 @@ proof fn part_of_the_weight<L: Key + Ordered + Copy + Owned>(parts: [Paths<L>], 
   spec done = parts[..at].flat_map(part => part)
   claim done.sum(pair => pair.1) + parts[at].sum(pair => pair.1)
     <= parts.flat_map(part => part).sum(pair => pair.1)
-
-  rest = parts[at + 1..].flat_map(part => part)
-  prove parts.flat_map(part => part) == done + parts[at] + rest
-  prove rest.sum(pair => pair.1) >= 0
 }
 
 // Generic code is only proved for the types and closures that it's given. So these make every call

@@ -14,7 +14,6 @@ pub fn Tree.pruned(self, min_total: Weight) -> Tree<L> {
     child_is_no_heavier(self, at)
   }
 
-  prove every at in 1..@size() { pruned.has(@path(at)) == (@totals[at] >= min_total) }
   pruned
 }
 

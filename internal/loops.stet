@@ -36,11 +36,6 @@ pub fn loop_starts<L: Key + Ordered + Copy + Owned>(shape: Shape<L>) -> List<Siz
   var undos = List<Undo>()
   visits = shape.depth_first()
   for done, visit in visits[1..] {
-    invariant starts.size == shape.size()
-      and starts[root] == root
-      and lengths.size == shape.size()
-      and slots.size == shape.size()
-      and latest.size == shape.size()
     invariant every at in 1..done + 1 { is_start(shape, visits[at].node, starts[visits[at].node]) }
     invariant can_undo(shape, undos) and top(undos, undos.size) == visits[done].node
     invariant is_at(shape, visits[done].node, slots, latest)

@@ -67,9 +67,6 @@ pub fn PathTable.add_shape(edit self, shape: Shape<L>) -> List<Size> {
   var paths: List<Size> = [root]
   for node in 1..shape.size() {
     invariant paths.size == node
-    invariant every done, path in paths { path < @size() and @paths()[path] == shape.paths()[done] }
-    invariant (old self).paths().is_prefix_of(@paths())
-    invariant every path in old @size()..@size() { shape.paths().has(@paths()[path]) }
 
     paths.push(@extend(paths[shape.parent(node)], shape.label(node)))
   }
@@ -152,7 +149,6 @@ fn rank_labels<L: Key + Ordered + Copy + Owned>(numbers: Map<L, Size>) -> (List<
   claim result.1.all_distinct(rank => rank) and every rank in 0..numbers.size { result.1.has(rank) }
 
   labels = numbers.keys().sorted()
-  prove is_ascending(labels)
   var ranks = List<Size>.filled(labels.size, 0)
   for rank, label in labels {
     invariant every done in 0..rank {
@@ -192,6 +188,8 @@ fn order_by_level(table_steps: [Step], ranks: [Size]) -> Levels {
       and is_in_order(steps)
       and marks_children(first_child, steps)
     invariant is_partly_placed(table_steps, ranks, steps, paths, nodes)
+
+    // The children of each earlier node have all been placed, which is why no path is lost.
     invariant every path in 1..table_steps.size {
       if is_placed(table_steps[path].parent, paths, nodes)
           and nodes[table_steps[path].parent] < parent {
@@ -228,7 +226,6 @@ fn order_by_level(table_steps: [Step], ranks: [Size]) -> Levels {
       }
 
       if path == root { break }
-      prove every node in 0..paths.size { paths[node] != path }
       nodes[path] = steps.size
       paths.push(path)
       steps.push(Step { parent, label: ranks[table_steps[path].label] })
@@ -260,7 +257,6 @@ fn link_siblings(steps: [Step], ranks: [Size]) -> Siblings {
   spec unsorted = by_label
   by_label.sort_by_int(path => ranks[steps[path].label])
   prove every path in by_label { root < path < steps.size }
-  prove by_label.all_distinct(path => path)
   prove every path in 1..steps.size { unsorted[path - 1] == path and by_label.has(path) }
   var first = List<Size>.filled(steps.size, root), next = List<Size>.filled(steps.size, root)
   spec var is_done = range_list(0, steps.size).map(_ => false)

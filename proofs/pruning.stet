@@ -137,19 +137,10 @@ proof fn totals_of_children<L: Key + Ordered + Copy + Owned>(
     == sum_below_picked(tree, is_picked, first)
       + if is_picked[parent] { tree.totals[first..end].sum() } else { 0 }
 
-  if end > first {
-    totals_of_children(tree, is_picked, parent, end - 1)
-    prove tree.shape.parent_of(end - 1) == parent
-  }
+  if end > first { totals_of_children(tree, is_picked, parent, end - 1) }
 }
 
 proof fn child_is_no_heavier<L: Key + Ordered + Copy + Owned>(tree: Tree<L>, at: Int) {
   require root < at < tree.size()
   claim tree.totals[at] <= tree.totals[tree.shape.parent_of(at)]
-
-  parent = tree.shape.parent_of(at)
-  (first, end) = (tree.shape.first_child[parent], tree.shape.first_child[parent + 1])
-  prove first <= at < end
-  prove tree.totals[first..end].sum()
-    == tree.totals[first..at].sum() + tree.totals[at] + tree.totals[at + 1..end].sum()
 }

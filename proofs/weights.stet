@@ -59,7 +59,6 @@ proof fn weight_of_new_paths<L: Key + Ordered + Copy + Owned>(
   if more_paths.size > paths.size {
     last = more_paths.size - 1
     weight_of_new_paths(paths, weights, more_paths[..last], more_weights[..last])
-    weight_of_one_more(more_paths, more_weights, last)
   }
 }
 

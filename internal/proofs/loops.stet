@@ -96,12 +96,7 @@ proof fn slot_has_prefix<L: Key + Ordered + Copy + Owned>(shape: Shape<L>, node:
   claim shape.label_of(slot) == collapsed(shape, node)[length - 1]
   claim latest_at(shape, node, shape.number_of(slot)) == slot
 
-  one_more_label(shape, node)
-  if length < collapsed(shape, node).size {
-    slot_has_prefix(shape, shape.parent_of(node), length)
-    prove collapsed(shape, node)[..length] == collapsed(shape, shape.parent_of(node))[..length]
-    prove shape.label_of(slot) != shape.label_of(node)
-  }
+  if length < collapsed(shape, node).size { slot_has_prefix(shape, shape.parent_of(node), length) }
 }
 
 proof fn one_more_label<L: Key + Ordered + Copy + Owned>(shape: Shape<L>, node: Int) {
@@ -110,9 +105,6 @@ proof fn one_more_label<L: Key + Ordered + Copy + Owned>(shape: Shape<L>, node: 
   spec kept = collapsed(shape, shape.parent_of(node))
   spec label = shape.label_of(node)
   claim collapsed(shape, node) == kept[..kept.find(label) else kept.size] + [label]
-
-  path = shape.paths()[node]
-  prove path[..path.size - 1] == shape.paths()[shape.parent_of(node)] and path.last() == label
 }
 
 proof fn finds_loop<L: Key + Ordered + Copy + Owned>(shape: Shape<L>, node: Int) {
@@ -128,11 +120,8 @@ proof fn finds_loop<L: Key + Ordered + Copy + Owned>(shape: Shape<L>, node: Int)
 
   one_more_label(shape, node)
   if is_loop {
-    one_more_label(shape, earlier)
     slot_has_prefix(shape, parent, length)
-    prove collapsed(shape, parent).find(shape.label_of(node)) == length - 1
   } else if collapsed(shape, parent).find(shape.label_of(node)) is some(at) {
     slot_has_prefix(shape, parent, at + 1)
-    prove shape.number_of(slot_at(shape, parent, at + 1)) == shape.number_of(node)
   }
 }

@@ -168,9 +168,6 @@ proof fn two_paths_differ<L: Exact>(
   if earlier > root {
     (a, b) = (steps[earlier], steps[later])
     if a.parent < b.parent { two_paths_differ(steps, labels, paths, a.parent, b.parent) }
-    prove paths[earlier][..paths[earlier].size - 1] == paths[a.parent]
-    prove paths[later][..paths[later].size - 1] == paths[b.parent]
-    prove paths[earlier].last() == labels[a.label] and paths[later].last() == labels[b.label]
   }
 }
 
@@ -212,7 +209,6 @@ pub proof fn has_prefixes<L: Key + Ordered + Copy + Owned>(shape: Shape<L>, path
   claim shape.paths().has(path[..size])
 
   if size < path.size and shape.paths().find(path) is some(node) {
-    prove shape.paths()[shape.steps[node].parent] == path[..path.size - 1]
     has_prefixes(shape, path[..path.size - 1], size)
   }
 }

@@ -134,31 +134,12 @@ proof fn one_more_visit<L: Key + Ordered + Copy + Owned>(
     root < child.node < shape.size() and shape.parent_of(child.node) == visit.node
   }
 
-  prove are_nodes(shape, children)
   prove every other in visits + pending {
     other.node == root or shape.parent_of(other.node) != visit.node
   }
 
-  prove every next in rest { hangs_from(shape, next.node, visit.node) } by {
-    shorter_prefix(
-      shape.paths()[shape.parent_of(next.node)],
-      shape.paths()[shape.parent_of(visit.node)],
-      shape.paths()[visits[visits.size - 1].node],
-      shape.paths()[visit.node],
-    )
-  }
+  prove every next in rest { hangs_from(shape, next.node, visit.node) }
 
-  prove is_depth_first(shape, visits + [visit])
-  prove has_siblings_in_order(shape, weights, visits + [visit])
   prove parents_are_visited(shape, visits + [visit], visits + [visit])
   prove parents_are_visited(shape, visits + [visit], rest + children)
-}
-
-proof fn shorter_prefix<L: Exact>(short: [L], long: [L], both: [L], other: [L]) {
-  claim if short.is_prefix_of(both)
-      and long.is_prefix_of(both)
-      and short.size <= long.size
-      and long.is_prefix_of(other) {
-    short.is_prefix_of(other)
-  }
 }
