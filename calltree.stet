@@ -7,7 +7,7 @@ pub module
 
 must terminate
 
-part builder, compare, recorder, reshape, walk, proofs/folding, proofs/pruning, proofs/weights
+part builder, compare, recorder, reshape, walk, proofs/pruning, proofs/reshaping, proofs/weights
 
 import ./internal/loops
 import ./internal/paths { PathTable, Shape, root }
@@ -150,15 +150,13 @@ pub fn Node.path(self) -> List<L> {
 }
 
 pub fn Node.is_leaf(self) -> Bool {
-  claim result == @children().is_empty()
-
   @tree.shape.first_child[@at] == @tree.shape.first_child[@at + 1]
 }
 
 // Returns the children in the order of their labels.
 pub fn Node.children(self) -> List<Node<L>> {
   claim @total() == @self_weight() + result.sum(child => child.total())
-  claim result.size == @tree.shape.first_child[@at + 1] - @tree.shape.first_child[@at]
+  claim result.is_empty() == @is_leaf()
   claim every at in 1..@tree.size() {
     result.any(child => child.at == at) == (@tree.shape.parent_of(at) == @at)
   }

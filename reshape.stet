@@ -43,20 +43,9 @@ pub fn Tree.pruned_where(self, should_prune: fn(Node<L>) -> Bool) -> Tree<L> {
   var table = PathTable<L>.new(), targets: List<Size> = [root], survives: List<Bool> = [true]
   spec var heirs: List<Int> = [root]
   for at in 1..@size() {
-    invariant targets.size == at
-      and heirs.size == at
-      and survives.size == at
-      and are_heirs(self, survives, heirs)
+    invariant targets.size == at and is_partly_pruned(self, table, targets, survives, heirs)
     invariant every node in 1..at {
       survives[node] == (survives[@shape.parent_of(node)] and not should_prune(@node(node)))
-    }
-
-    invariant every node, target in targets {
-      target < table.size() and table.paths()[target] == @path(heirs[node])
-    }
-
-    invariant every path in table.paths() {
-      any node in 0..at { survives[node] and path == @path(node) }
     }
 
     parent = @shape.parent(at)
@@ -110,8 +99,8 @@ spec fn Tree.lost_below(self, source: Tree<L>, at: Int, end: Int) -> Int {
 // the whole tree, and below a label are those that lead to it. Paths with no weight are left out.
 // It takes a step for each label of each reversed path, so collapse very deep recursion first.
 pub fn Tree.inverted(self) -> Tree<L> {
-  claim result.total() == @total()
   spec reversed = range_list(0, @size()).map(at => @inverted_path(at))
+  claim result.total() == @total()
   claim every path: List<L> {
     result.has(path) == (any long in reversed { path.is_prefix_of(long) })
       and result.weight_of(path) == weight_on(path, reversed, @self_weights)
@@ -119,31 +108,13 @@ pub fn Tree.inverted(self) -> Tree<L> {
 
   var table = PathTable<L>.new(), targets = List<Size>.filled(@size(), root)
   for node, weight in @self_weights {
-    invariant targets.size == @size() and every other, target in targets {
-      target < table.size()
-        and if other < node { table.paths()[target] == reversed[other] } else { target == root }
-    }
-
-    invariant every path in table.paths() {
-      any long in reversed { path.is_prefix_of(long) }
-    }
+    invariant is_partly_inverted(self, table, targets, node)
+      and every target in targets[node..] { target == root }
 
     if weight == 0 { continue }
     var at = node
     while at != root {
-      invariant targets.size == @size() and every other, target in targets {
-        target < table.size()
-          and if other < node {
-            table.paths()[target] == reversed[other]
-          } else {
-            other == node or target == root
-          }
-      }
-
-      invariant every path in table.paths() {
-        any long in reversed { path.is_prefix_of(long) }
-      }
-
+      invariant is_partly_inverted(self, table, targets, node)
       invariant at < @size()
         and table.paths()[targets[node]] + @path(at).reversed() == reversed[node]
       decreases at
@@ -157,14 +128,7 @@ pub fn Tree.inverted(self) -> Tree<L> {
 
   prove targets.map(target => table.paths()[target]) == reversed
   inverted = assemble(table, targets, @self_weights)
-  prove every path: List<L> {
-    every long in reversed {
-      if path.is_prefix_of(long) { inverted.has(path) }
-    }
-  } by {
-    paths.has_prefixes(inverted.shape, long, path.size)
-  }
-
+  proof has_every_prefix(inverted)
   inverted
 }
 
@@ -183,8 +147,8 @@ pub data Focus<L: Key + Ordered + Copy + Owned> {
 // Gathers what happens under a label, wherever it's reached from. If it recurs in a path, that
 // path's weight still counts only once.
 pub fn Tree.focused(self, label: L) -> Focus<L> {
-  claim result.tree.total() + result.left_out.total() == @total()
   spec shortened = @shape.paths().map(path => from_first(label, path))
+  claim result.tree.total() + result.left_out.total() == @total()
   claim every path: List<L> {
     result.tree.has(path) == shortened.has(path)
       and result.tree.weight_of(path)
@@ -201,34 +165,9 @@ pub fn Tree.focused(self, label: L) -> Focus<L> {
   outside.credit(root, @self_weights[root])
   for at in 1..@size() {
     invariant inside.total + outside.total == @self_weights[..at].sum()
-    invariant targets.size == at and has_label.size == at
-    invariant every node, target in targets {
-      has_label[node] == @path(node).has(label)
-        and if has_label[node] {
-          target < inside.weights.size and inside.table.paths()[target] == shortened[node]
-        } else {
-          target < outside.weights.size and outside.table.paths()[target] == @path(node)
-        }
-    }
-
-    invariant every path: List<L> { inside.has(path) == shortened[..at].has(path) }
-    invariant every path: List<L> {
-      inside.weight_of(path)
-        == if path.size == 0 { 0 } else { weight_on(path, shortened[..at], @self_weights[..at]) }
-    }
-
-    invariant every path: List<L> {
-      outside.has(path) == (@shape.paths()[..at].has(path) and not path.has(label))
-    }
-
-    invariant every path: List<L> {
-      outside.weight_of(path)
-        == if path.has(label) {
-          0
-        } else {
-          weight_on(path, @shape.paths()[..at], @self_weights[..at])
-        }
-    }
+    invariant targets.size == at and has_sides(self, label, inside, outside, targets, has_label)
+    invariant is_inside_so_far(self, label, inside, at)
+      and is_outside_so_far(self, label, outside, at)
 
     proof weight_of_one_more(shortened, @self_weights, at)
     proof weight_of_one_more(@shape.paths(), @self_weights, at)
@@ -248,18 +187,6 @@ pub fn Tree.focused(self, label: L) -> Focus<L> {
 // The rest of a path from a label's first occurrence, which is empty if there's none.
 spec fn from_first<L: Key + Ordered + Copy + Owned>(label: L, path: [L]) -> List<L> {
   path[path.find(label) else path.size..]
-}
-
-proof fn from_first_of_longer<L: Key + Ordered + Copy + Owned>(label: L, path: [L], last: L) {
-  claim (path + [last]).has(label) == (path.has(label) or last == label)
-  claim from_first(label, path + [last])
-    == if path.has(label) {
-      from_first(label, path) + [last]
-    } else if last == label {
-      [last]
-    } else {
-      []
-    }
 }
 
 // Folds all recursion, direct or not, so that no path has a label twice. Each path is read from its

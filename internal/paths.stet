@@ -1,12 +1,12 @@
 // The paths of a tree, without their weights. A PathTable collects them in any order, and then lays
 // them out as a Shape. Both are flat lists, so that no depth of path can overflow the stack.
 
-part proofs/paths, proofs/same_shape, proofs/visits
+part layout, proofs/paths, proofs/same_shape, proofs/visits
 
 // The empty path has this number in every PathTable and every Shape.
 pub const root = 0
 
-// A path is a shorter path and one more label. The root's step is never read.
+// A path is a shorter path and one more label. The root's step is the same in every Shape.
 data Step { parent: Size, label: Size }
 
 // Numbers each distinct path, in the order that they're first seen.
@@ -38,6 +38,8 @@ pub fn PathTable.new() -> PathTable<L> {
 pub fn PathTable.size(self) -> Size { @steps.size }
 
 // Returns the number of the path that adds `label` to `parent`, which is the next one if it's new.
+// This is a plain `require`, since an importer's release would have to prove a `proved require` on
+// a pub function again for its own labels, along with all that it rests on.
 pub fn PathTable.extend(edit self, parent: Size, label: L) -> Size {
   require parent < @size()
   claim result < @size() and old @size() <= @size()
@@ -84,7 +86,7 @@ pub type Shape<L: Key + Ordered + Copy + Owned> {
 }
   claim is_rooted(@steps, @labels.size) and splits_into_runs(@first_child, @steps.size)
   claim is_ascending(@labels) and is_in_order(@steps) and uses_every_label(@steps, @labels.size)
-  claim @first_child.size == @steps.size + 1 and marks_children(@first_child, @steps)
+  claim marks_children(@first_child, @steps)
 
 Shape is Equal
 
@@ -109,175 +111,9 @@ pub spec fn splits_into_runs(first_child: [Size], size: Int) -> Bool {
     and every node in 0..size { node < first_child[node] <= first_child[node + 1] <= size }
 }
 
-// `nodes` has the node in `shape` for each of a PathTable's paths.
-pub data Layout<L: Key + Ordered + Copy + Owned> { shape: Shape<L>, nodes: List<Size> }
-
-pub fn PathTable.lay_out(self) -> Layout<L> {
-  claim result.nodes.size == @size() and result.shape.size() == @size()
-  claim every path, node in result.nodes {
-    node < @size() and result.shape.paths()[node] == @paths()[path]
-  }
-
-  claim every path in result.shape.paths() { @paths().has(path) }
-
-  (labels, ranks) = rank_labels(@label_numbers)
-  prove every path in 1..@steps.size { @path_numbers.get(@steps[path]) == path }
-  Levels { steps, first_child, nodes } = order_by_level(@steps, ranks)
-  proof renumbering_keeps_labels(@steps, steps, ranks, nodes)
-  shape = Shape { labels, steps, first_child }
-  proof renumbering_keeps_paths(
-    @steps,
-    @label_numbers.keys(),
-    @paths(),
-    shape.steps,
-    shape.labels,
-    shape.paths(),
-    ranks,
-    nodes,
-  )
-  Layout { shape, nodes }
-}
-
-// Returns the labels in order, and for each label's number, its position among them.
-fn rank_labels<L: Key + Ordered + Copy + Owned>(numbers: Map<L, Size>) -> (List<L>, List<Size>) {
-  proved require every number, entry in numbers.entry_list() { entry.value == number }
-  claim result.0.size == numbers.size and result.1.size == numbers.size and is_ascending(result.0)
-  claim every number, rank in result.1 {
-    rank < numbers.size and result.0[rank] == numbers.keys()[number]
-  }
-
-  claim result.1.all_distinct(rank => rank) and every rank in 0..numbers.size { result.1.has(rank) }
-
-  labels = numbers.keys().sorted()
-  var ranks = List<Size>.filled(labels.size, 0)
-  for rank, label in labels {
-    invariant every done in 0..rank {
-      numbers.get(labels[done]) is some(number) and number < ranks.size and ranks[number] == done
-    }
-
-    ranks[numbers.get(label) else panic("the labels are this map's keys")] = rank
-  }
-
-  (labels, ranks)
-}
-
-// The steps and runs of a Shape, and the node that each of a table's paths became.
-type Levels { steps: List<Step>, first_child: List<Size>, nodes: List<Size> }
-
-fn order_by_level(table_steps: [Step], ranks: [Size]) -> Levels {
-  proved require is_rooted(table_steps, ranks.size) and siblings_differ(table_steps, ranks)
-  proved require every rank in ranks { rank < ranks.size }
-  claim result.steps.size == table_steps.size and result.nodes.size == table_steps.size
-  claim is_rooted(result.steps, ranks.size) and is_in_order(result.steps)
-  claim splits_into_runs(result.first_child, result.steps.size)
-  claim marks_children(result.first_child, result.steps)
-  claim is_renumbered(table_steps, ranks, result.steps, result.nodes)
-  claim every node in 0..result.steps.size { result.nodes.has(node) }
-
-  siblings = link_siblings(table_steps, ranks)
-  var steps: List<Step> = [table_steps[root]], paths: List<Size> = [root]
-  var first_child: List<Size> = [1], nodes = List<Size>.filled(table_steps.size, root)
-  for parent in 0..table_steps.size {
-    invariant first_child.size == parent + 1 and parent <= steps.size == paths.size
-    invariant first_child[0] == 1 and first_child[parent] == steps.size
-    invariant every node in 0..parent {
-      node < first_child[node] <= first_child[node + 1] <= steps.size
-    }
-
-    invariant is_rooted(steps, ranks.size)
-      and is_in_order(steps)
-      and marks_children(first_child, steps)
-    invariant is_partly_placed(table_steps, ranks, steps, paths, nodes)
-
-    // The children of each earlier node have all been placed, which is why no path is lost.
-    invariant every path in 1..table_steps.size {
-      if is_placed(table_steps[path].parent, paths, nodes)
-          and nodes[table_steps[path].parent] < parent {
-        is_placed(path, paths, nodes)
-      }
-    }
-
-    var path = siblings.first[paths[parent]]
-
-    // Siblings have different labels, so this bound is never what ends the loop.
-    for _placed in 0..ranks.size {
-      invariant parent < steps.size == paths.size and first_child[parent] <= steps.size
-      invariant is_rooted(steps, ranks.size)
-        and is_in_order(steps)
-        and marks_children(first_child, steps)
-      invariant is_partly_placed(table_steps, ranks, steps, paths, nodes)
-      invariant path < table_steps.size
-        and (path == root or table_steps[path].parent == paths[parent])
-      invariant path == root or rank_of(path, table_steps, ranks) >= _placed
-      invariant every node in 1..steps.size {
-        steps[node].parent < parent
-          or (steps[node].parent == parent
-            and (path == root or steps[node].label < rank_of(path, table_steps, ranks)))
-      }
-
-      invariant every other in 1..table_steps.size {
-        if is_placed(table_steps[other].parent, paths, nodes)
-            and nodes[table_steps[other].parent] <= parent {
-          is_placed(other, paths, nodes)
-            or (path != root
-              and table_steps[other].parent == paths[parent]
-              and rank_of(path, table_steps, ranks) <= rank_of(other, table_steps, ranks))
-        }
-      }
-
-      if path == root { break }
-      nodes[path] = steps.size
-      paths.push(path)
-      steps.push(Step { parent, label: ranks[table_steps[path].label] })
-      path = siblings.next[path]
-    }
-
-    first_child.push(steps.size)
-  }
-
-  proof pigeonhole_in_range(paths, path => path, 0, table_steps.size)
-  Levels { steps, first_child, nodes }
-}
-
-// Each path's first child and next sibling, or the root if it has none.
-type Siblings { first: List<Size>, next: List<Size> }
-
-// Links each path's children in the order of their labels' ranks.
-fn link_siblings(steps: [Step], ranks: [Size]) -> Siblings {
-  proved require is_rooted(steps, ranks.size) and siblings_differ(steps, ranks)
-  claim are_linked(
-    steps,
-    ranks,
-    result.first,
-    result.next,
-    range_list(0, steps.size).map(_ => true),
-  )
-
-  var by_label = List<Size>.filled_by(steps.size - 1, at => at + 1)
-  spec unsorted = by_label
-  by_label.sort_by_int(path => ranks[steps[path].label])
-  prove every path in by_label { root < path < steps.size }
-  prove every path in 1..steps.size { unsorted[path - 1] == path and by_label.has(path) }
-  var first = List<Size>.filled(steps.size, root), next = List<Size>.filled(steps.size, root)
-  spec var is_done = range_list(0, steps.size).map(_ => false)
-  for at, path in reverse by_label {
-    invariant are_linked(steps, ranks, first, next, is_done)
-    invariant every i, other in by_label { is_done[other] == (i >= at) }
-    invariant every other in 1..steps.size {
-      at == 0
-        or not is_done[other]
-        or rank_of(by_label[at - 1], steps, ranks) <= rank_of(other, steps, ranks)
-    }
-
-    next[path] = replace(edit first[steps[path].parent], path)
-    spec is_done = is_done.with_item_at(path, true)
-  }
-
-  Siblings { first, next }
-}
-
 pub fn Shape.size(self) -> Size { @steps.size }
 
+// These are `parent`, `label_number` and `label`, for claims.
 pub spec fn Shape.parent_of(self, node: Int) -> Int { @steps[node].parent }
 pub spec fn Shape.number_of(self, node: Int) -> Int { @steps[node].label }
 pub spec fn Shape.label_of(self, node: Int) -> L { @labels[@steps[node].label] }

@@ -20,6 +20,24 @@ spec fn are_heirs<L: Key + Ordered + Copy + Owned>(
     }
 }
 
+// Each of the first nodes has its heir's path in the table, which has only survivors' paths.
+spec fn is_partly_pruned<L: Key + Ordered + Copy + Owned>(
+  tree: Tree<L>,
+  table: PathTable<L>,
+  targets: [Size],
+  survives: [Bool],
+  heirs: [Int],
+) -> Bool {
+  heirs.size == targets.size
+    and are_heirs(tree, survives, heirs)
+    and (every at, target in targets {
+      target < table.size() and table.paths()[target] == tree.path(heirs[at])
+    })
+    and every path in table.paths() {
+      any at in 0..targets.size { survives[at] and path == tree.path(at) }
+    }
+}
+
 proof fn heirs_make_a_pruning<L: Key + Ordered + Copy + Owned>(
   pruned: Tree<L>,
   tree: Tree<L>,

@@ -55,6 +55,7 @@ spec fn siblings_differ(steps: [Step], ranks: [Size]) -> Bool {
   }
 }
 
+// The paths that are done are chained to their parents, in the order of their ranks, with no gaps.
 spec fn are_linked(
   steps: [Step],
   ranks: [Size],
@@ -99,6 +100,7 @@ spec fn is_placed(path: Int, paths: [Size], nodes: [Size]) -> Bool {
   nodes[path] < paths.size and paths[nodes[path]] == path
 }
 
+// `paths` has the table's path for each node so far, and `nodes` goes back the other way.
 spec fn is_partly_placed(
   table_steps: [Step],
   ranks: [Size],
@@ -113,6 +115,33 @@ spec fn is_partly_placed(
     and every node in 1..steps.size {
       paths[steps[node].parent] == table_steps[paths[node]].parent
         and steps[node].label == rank_of(paths[node], table_steps, ranks)
+    }
+}
+
+// `path` is the first child of `parent` that hasn't been placed, or the root if they all have.
+spec fn is_next_child(
+  table_steps: [Step],
+  ranks: [Size],
+  steps: [Step],
+  paths: [Size],
+  nodes: [Size],
+  parent: Int,
+  path: Int,
+) -> Bool {
+  0 <= path < table_steps.size
+    and (path == root or table_steps[path].parent == paths[parent])
+    and (every node in 1..steps.size {
+      steps[node].parent < parent
+        or (steps[node].parent == parent
+          and (path == root or steps[node].label < rank_of(path, table_steps, ranks)))
+    })
+    and every other in 1..table_steps.size {
+      if is_placed(table_steps[other].parent, paths, nodes)
+          and nodes[table_steps[other].parent] <= parent {
+        is_placed(other, paths, nodes)
+          or (table_steps[other].parent == paths[parent]
+            and leads_to(path, other, table_steps, ranks))
+      }
     }
 }
 
