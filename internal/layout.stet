@@ -91,18 +91,15 @@ fn order_by_level(table_steps: [Step], ranks: [Size]) -> Levels {
     }
 
     var path = siblings.first[paths[parent]]
-
-    // Siblings have different labels, so this bound is never what ends the loop.
-    for _placed in 0..ranks.size {
+    for _placed in 0..siblings.counts[paths[parent]] {
       invariant parent < steps.size == paths.size and first_child[parent] <= steps.size
       invariant is_rooted(steps, ranks.size)
         and is_in_order(steps)
         and marks_children(first_child, steps)
       invariant is_partly_placed(table_steps, ranks, steps, paths, nodes)
       invariant is_next_child(table_steps, ranks, steps, paths, nodes, parent, path)
-      invariant path == root or rank_of(path, table_steps, ranks) >= _placed
+      invariant siblings.left[path] == siblings.counts[paths[parent]] - _placed
 
-      if path == root { break }
       nodes[path] = steps.size
       paths.push(path)
       steps.push(Step { parent, label: ranks[table_steps[path].label] })
@@ -116,8 +113,14 @@ fn order_by_level(table_steps: [Step], ranks: [Size]) -> Levels {
   Levels { steps, first_child, nodes }
 }
 
-// Each path's first child and next sibling, or the root if it has none.
-type Siblings { first: List<Size>, next: List<Size> }
+// Each path's first child, next sibling and number of children. A loop that goes by the count is
+// faster than one that looks for the chain's end, since it needn't wait for each link to load.
+type Siblings {
+  first: List<Size>,
+  next: List<Size>,
+  counts: List<Size>,
+  left: ProofOnly<List<Size>>,  // The length of the chain from each path on.
+}
 
 // Links each path's children in the order of their labels' ranks.
 fn link_siblings(steps: [Step], ranks: [Size]) -> Siblings {
@@ -129,6 +132,13 @@ fn link_siblings(steps: [Step], ranks: [Size]) -> Siblings {
     result.next,
     range_list(0, steps.size).map(_ => true),
   )
+  claim are_counted(
+    result.first,
+    result.next,
+    result.counts,
+    result.left,
+    range_list(0, steps.size).map(_ => true),
+  )
 
   var by_label = List<Size>.filled_by(steps.size - 1, at => at + 1)
   spec unsorted = by_label
@@ -136,9 +146,11 @@ fn link_siblings(steps: [Step], ranks: [Size]) -> Siblings {
   prove every path in by_label { root < path < steps.size }
   prove every path in 1..steps.size { unsorted[path - 1] == path and by_label.has(path) }
   var first = List<Size>.filled(steps.size, root), next = List<Size>.filled(steps.size, root)
+  var counts = List<Size>.filled(steps.size, 0), left: ProofOnly<List<Size>> = proof_only(counts)
   spec var is_done = range_list(0, steps.size).map(_ => false)
   for at, path in reverse by_label {
     invariant are_linked(steps, ranks, first, next, is_done)
+      and are_counted(first, next, counts, left, is_done)
     invariant every i, other in by_label { is_done[other] == (i >= at) }
     invariant every other in 1..steps.size {
       at == 0
@@ -146,9 +158,12 @@ fn link_siblings(steps: [Step], ranks: [Size]) -> Siblings {
         or rank_of(by_label[at - 1], steps, ranks) <= rank_of(other, steps, ranks)
     }
 
-    next[path] = replace(edit first[steps[path].parent], path)
+    parent = steps[path].parent
+    next[path] = replace(edit first[parent], path)
+    counts[parent] += 1
+    left = proof_only(left.with_item_at(path, counts[parent]))
     spec is_done = is_done.with_item_at(path, true)
   }
 
-  Siblings { first, next }
+  Siblings { first, next, counts, left }
 }

@@ -91,6 +91,22 @@ spec fn are_linked(
     }
 }
 
+spec fn are_counted(
+  first: [Size],
+  next: [Size],
+  counts: [Size],
+  left: [Size],
+  is_done: [Bool],
+) -> Bool {
+  counts.size == first.size
+    and left.size == first.size
+    and left[root] == 0
+    and (every parent, child in first { counts[parent] == left[child] })
+    and every path in 1..left.size {
+      if is_done[path] { left[path] == left[next[path]] + 1 }
+    }
+}
+
 // A link hasn't gone past this sibling.
 spec fn leads_to(link: Int, sibling: Int, steps: [Step], ranks: [Size]) -> Bool {
   link != root and rank_of(link, steps, ranks) <= rank_of(sibling, steps, ranks)
