@@ -78,21 +78,51 @@ that they handle, which is quadratic in the depth if every level has weight. So 
 recursion that's tens of thousands deep before you call them.
 
 ## What's proved
-- In every tree, a node's total is its self weight plus its children's totals, and the grand total
-  is the sum of the self weights.
-- A tree's grand total is the sum of the weights that were added, or of the trees that were merged.
-  Adding or merging fails exactly when that wouldn't fit in an Int, and then changes nothing.
-- Pruning, collapsing and inverting keep the grand total. The totals of a focus's two trees add up
-  to it.
-- An event is refused exactly when it's backdated, is mismatched or would overflow the total, and
-  then it changes nothing. An accepted one opens or closes just its span, and adds the time since
-  the latest event to the grand total if a span was open.
+These hold for trees of any width, depth and weight.
+- **Totals.** A node's total is its self weight plus its children's totals, and the grand total is
+  the sum of the self weights.
+- **Building.** A tree has the root and each prefix of the paths that were added, and no other node.
+  A node's self weight is the sum of the weights that were added on exactly its path. Adding or
+  merging fails exactly when the grand total wouldn't fit in an Int, and then changes nothing.
+- **Reading.** `find` finds exactly the paths that the tree has, with their self weights. A node's
+  `path`, `label` and `parent` agree, and `children` lists all of its children, in the order of their
+  labels. Two trees are `==` exactly when they have the same paths and self weights.
+- **Merging.** A merge adds two trees path by path. So merging trees in any order or grouping, with
+  `merged` or a Builder, gives a tree that's `==` to the one built from all their paths.
+- **Pruning.** Exactly the nodes that are too light, too deep or picked are removed, with all that's
+  below them, and never the root. Each survivor's self weight grows by the totals of the children
+  that it lost.
+- **Inverting, focusing and collapsing.** The result has exactly the nodes that this page describes,
+  and each self weight is on its path's reversed, shortened or collapsed form. After `collapsed()`,
+  no path has a label twice.
+- **No weight is lost.** Pruning, collapsing and inverting keep the grand total, and the totals of a
+  focus's two trees add up to it.
+- **Events.** An event is refused exactly when it's backdated, is mismatched or would overflow the
+  total. It then changes nothing, and its error is the first that applies in NOTES.md's order. An
+  accepted one opens or closes just its span, and adds the time since the latest event to the path of
+  the spans that were open. `tree` and `tree_at` give just those paths and weights.
+- **Walking.** The list of nodes that a walk follows has each node once, depth first, with siblings
+  in the order that was asked for.
+- **Comparing.** The table that a comparison reads has each path of either tree once, with its
+  weights in each. Its self changes add up to the difference between the grand totals.
 
-The proofs are checked for Int labels, and most for Text too. They cover calls that return: internal
-indexes and sums are checked at run time.
+The claims are beside the code, and those about several calls are in proved.stet.
+
+### Where the proofs stop
+- They're checked for Int and Text labels, and not for your own label types.
+- `pruned_where` is proved for three tests: by total, by depth and by label. It's the same code for
+  any other, but no proof covers yours.
+- They cover calls that return. Internal indexes, sums and preconditions are checked at run time, as
+  is a `Weight`'s sign. That the internal checks never fail is only tested.
 
 ## What's only tested
-Which path a weight lands on is only tested, for every operation. That includes that pruned weight
-goes to the surviving parent, and that merging in any order equals building from all the paths. So
-are traversal and comparison. The tests compare each with a plain list of paths (tests/model.tests)
-on generated input, and test/large.stet runs the operations on trees a million nodes wide and deep.
+- That `walk`, `compare` and `compare_each` hand each entry of those lists to the caller, in order
+  and with its path, and stop at a closure's first failure.
+- `weighted_paths`, `size`, `total_change` and the errors' texts.
+- That a pruning's survivors keep their totals, and that `pruned_where` only asks about the children
+  of survivors.
+- That a collapse leaves each label with the self weight that it had.
+
+The tests compare each operation with a plain list of paths (tests/model.tests), on small generated
+trees and on wide, bushy, deep and heavy ones (tests/shapes.tests). test/large.stet runs the
+operations on trees a million nodes wide and deep, and checks their totals and their order.
