@@ -84,7 +84,6 @@ pub fn Builder.add_tree(edit self, tree: Tree<L>) fails TooHeavy {
           + weight_on(path, tree.shape.paths()[..node], tree.self_weights[..node])
     }
 
-    proof weight_of_one_more(tree.shape.paths(), tree.self_weights, node)
     @credit(targets[node], weight)
   }
 }

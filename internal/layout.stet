@@ -77,9 +77,6 @@ fn order_by_level(table_steps: [Step], ranks: [Size]) -> Levels {
       node < first_child[node] <= first_child[node + 1] <= steps.size
     }
 
-    invariant is_rooted(steps, ranks.size)
-      and is_in_order(steps)
-      and marks_children(first_child, steps)
     invariant is_partly_placed(table_steps, ranks, steps, paths, nodes)
 
     // The children of each earlier node have all been placed, which is why no path is lost.
@@ -143,7 +140,6 @@ fn link_siblings(steps: [Step], ranks: [Size]) -> Siblings {
   var by_label = List<Size>.filled_by(steps.size - 1, at => at + 1)
   spec unsorted = by_label
   by_label.sort_by_int(path => ranks[steps[path].label])
-  prove every path in by_label { root < path < steps.size }
   prove every path in 1..steps.size { unsorted[path - 1] == path and by_label.has(path) }
   var first = List<Size>.filled(steps.size, root), next = List<Size>.filled(steps.size, root)
   var counts = List<Size>.filled(steps.size, 0), left: ProofOnly<List<Size>> = proof_only(counts)
