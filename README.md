@@ -85,22 +85,22 @@ These hold for trees of any width, depth and weight.
   A node's self weight is the sum of the weights that were added on exactly its path. Adding or
   merging fails exactly when the grand total wouldn't fit in an Int, and then changes nothing.
 - **Reading.** `find` finds exactly the paths that the tree has, with their self weights. A node's
-  `path`, `label` and `parent` agree, and `children` lists all of its children, in the order of their
-  labels. Two trees are `==` exactly when they have the same paths and self weights.
+  `path`, `label` and `parent` agree, and `children` lists all of its children, in the order of
+  their labels. Two trees are `==` exactly when they have the same paths and self weights.
 - **Merging.** A merge adds two trees path by path. So merging trees in any order or grouping, with
   `merged` or a Builder, gives a tree that's `==` to the one built from all their paths.
 - **Pruning.** Exactly the nodes that are too light, too deep or picked are removed, with all that's
   below them, and never the root. Each survivor's self weight grows by the totals of the children
   that it lost.
-- **Inverting, focusing and collapsing.** The result has exactly the nodes that this page describes,
-  and each self weight is on its path's reversed, shortened or collapsed form. After `collapsed()`,
-  no path has a label twice.
+- **Inverting, focusing and collapsing.** The result has exactly the nodes that this page and
+  NOTES.md describe, and each self weight is on its path's reversed, shortened or collapsed form.
+  After `collapsed()`, no path has a label twice.
 - **No weight is lost.** Pruning, collapsing and inverting keep the grand total, and the totals of a
   focus's two trees add up to it.
 - **Events.** An event is refused exactly when it's backdated, is mismatched or would overflow the
   total. It then changes nothing, and its error is the first that applies in NOTES.md's order. An
-  accepted one opens or closes just its span, and adds the time since the latest event to the path of
-  the spans that were open. `tree` and `tree_at` give just those paths and weights.
+  accepted one opens or closes just its span, and adds the time since the latest event to the path
+  of the spans that were open. `tree` and `tree_at` give just those paths and weights.
 - **Walking.** The list of nodes that a walk follows has each node once, depth first, with siblings
   in the order that was asked for.
 - **Comparing.** The table that a comparison reads has each path of either tree once, with its
