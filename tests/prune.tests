@@ -16,6 +16,10 @@ test "the root survives any pruning" {
   expect spending().pruned_to_depth(1 << 50) == spending()
 }
 
+test "the largest Int can stand for no limit on depth" {
+  expect spending().pruned_to_depth(Int.max_value()) == spending()
+}
+
 test "only the children of survivors are asked about" {
   var asked = List<Text>()
   _ = spending().pruned_where(node => {
