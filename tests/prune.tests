@@ -42,6 +42,14 @@ test "pruning by depth shortens each path" (samples: List<Sample>, depth: u8) {
     == rewritten_rows(model_of(samples), path => copy path.first_items(depth))
 }
 
+test "a limit can be any Int that isn't negative" (samples: List<Sample>, bits: u64) {
+  limit = Int(bits >> each(1, 4, 8, 32, 56, 62))
+  (tree, paths) = (tree_of(samples), model_of(samples))
+  expect rows(tree.pruned(limit)) == pruned_rows(paths, limit)
+  expect rows(tree.pruned_to_depth(limit))
+    == rewritten_rows(paths, path => copy path[..min(limit, path.size)])
+}
+
 test "pruning a label cuts each path before it, and survivors keep their totals" (
   samples: List<Sample>,
   label: Label,
