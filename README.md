@@ -37,8 +37,8 @@ fn main() {
 
 A label is any ordered type that can be a key and owns its data, such as a Text, an integer, a tuple
 or a record that `is Ordered`. That leaves out floats. A `Weight` is an Int that isn't negative.
-Passing a negative one panics, so check outside input with `Weight.of(n)`. A call that would take
-the grand total past the largest Int fails, and changes nothing.
+Passing a negative one panics, as does a negative depth, so check outside input with `Weight.of(n)`.
+A call that would take the grand total past the largest Int fails, and changes nothing.
 
 ## Making a tree
 | Call | What it does |

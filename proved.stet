@@ -70,15 +70,15 @@ proof fn part_of_the_weight<L: Key + Ordered + Copy + Owned>(parts: [Paths<L>], 
 
 // Generic code is only proved for the types and closures that it's given. So these make every call
 // that has a claim, with Int labels and with Text ones.
-pub fn for_ints(paths: Paths<Int>, label: Int, number: Size) {
+pub fn for_ints(paths: Paths<Int>, label: Int, number: Weight) {
   call_everything(paths, label, number)
 }
 
-pub fn for_texts(paths: Paths<Text>, label: Text, number: Size) {
+pub fn for_texts(paths: Paths<Text>, label: Text, number: Weight) {
   call_everything(paths, label, number)
 }
 
-fn call_everything<L: Key + Ordered + Copy + Owned>(paths: Paths<L>, label: L, number: Size) {
+fn call_everything<L: Key + Ordered + Copy + Owned>(paths: Paths<L>, label: L, number: Weight) {
   _ = merge_parts(paths, [paths])
   tree = Tree<L>.of_paths(paths)
   _ = tree.find([label])?.path()

@@ -18,7 +18,8 @@ pub fn Tree.pruned(self, min_total: Weight) -> Tree<L> {
 }
 
 // Removes each node whose path has more than `depth` labels, as `pruned_where` does.
-pub fn Tree.pruned_to_depth(self, depth: Size) -> Tree<L> {
+pub fn Tree.pruned_to_depth(self, depth: Int) -> Tree<L> {
+  require depth >= 0
   claim result.total() == @total()
   claim result.is_pruning_of(self)
   claim every at in 0..@size() { result.has(@path(at)) == (@path(at).size <= depth) }

@@ -154,7 +154,8 @@ pub fn Shape.child(self, parent: Size, label: L) -> Size? {
 }
 
 // Counts the nodes whose paths have at most `depth` labels. They're the ones that come first.
-pub fn Shape.size_to_depth(self, depth: Size) -> Size {
+pub fn Shape.size_to_depth(self, depth: Int) -> Size {
+  require depth >= 0
   claim every node, path in @paths() { (node < result) == (path.size <= depth) }
 
   var size: Size = 1
