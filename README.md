@@ -105,6 +105,8 @@ These hold for trees of any width, depth and weight.
   in the order that was asked for.
 - **Comparing.** The table that a comparison reads has each path of either tree once, with its
   weights in each. Its self changes add up to the difference between the grand totals.
+- **No crashes.** No call panics, for any tree, builder, recorder, path or time, and any weight or
+  depth that isn't negative.
 
 The claims are beside the code, and those about several calls are in proved.stet.
 
@@ -112,8 +114,9 @@ The claims are beside the code, and those about several calls are in proved.stet
 - They're checked for Int and Text labels, and not for your own label types.
 - `pruned_where` is proved for three tests: by total, by depth and by label. It's the same code for
   any other, but no proof covers yours.
-- They cover calls that return. Internal indexes, sums and preconditions are checked at run time, as
-  is a `Weight`'s sign. That the internal checks never fail is only tested.
+- They don't cover running out of memory, or a panic in your own closure. The sign of a weight or a
+  depth is checked at run time.
+- They take the standard library's claims as given, including some about its sorts that it assumes.
 
 ## What's only tested
 - That `walk`, `compare` and `compare_each` hand each entry of those lists to the caller, in order

@@ -179,7 +179,6 @@ pub fn Node.children(self) -> List<Node<L>> {
 }
 
 // Makes every tree. It puts each of `weights` on the path that `targets` has at the same position.
-// The weights' sum has to fit in an Int.
 fn assemble<L: Key + Ordered + Copy + Owned>(
   table: PathTable<L>,
   targets: [Size],
@@ -187,6 +186,7 @@ fn assemble<L: Key + Ordered + Copy + Owned>(
 ) -> Tree<L> {
   require targets.size == weights.size
   proved require every target in targets { target < table.size() }
+  proved require weights.sum() <= Int.max_value()
   claim result.total() == weights.sum()
   claim every path: List<L> { result.has(path) == table.paths().has(path) }
   claim every path: List<L> {
@@ -215,6 +215,8 @@ fn assemble<L: Key + Ordered + Copy + Owned>(
 
 fn add_up(first_child: [Size], self_weights: [Weight]) -> List<Weight> {
   proved require paths.splits_into_runs(first_child, self_weights.size)
+  proved require self_weights.sum() <= Int.max_value()
+  claim never panics
   claim result.size == self_weights.size and result[root] == self_weights.sum()
   claim every node in 0..result.size { adds_up(node, first_child, self_weights, result) }
 
@@ -225,8 +227,18 @@ fn add_up(first_child: [Size], self_weights: [Weight]) -> List<Weight> {
     // The nodes that are done, but whose parents aren't, hold all the weight that's been seen.
     invariant totals[node..first_child[node]].sum() == self_weights[node..].sum()
 
-    totals[node] = self_weights[node] + totals[first_child[node]..first_child[node + 1]].sum()
+    prove self_weights[node..].sum() <= self_weights.sum()
+    prove totals[first_child[node]..first_child[node + 1]].sum()
+      <= totals[node + 1..first_child[node + 1]].sum()
+    totals[node] = total_of(self_weights[node], totals[first_child[node]..first_child[node + 1]])
   }
 
   totals
+}
+
+fn total_of(self_weight: Weight, child_totals: [Weight]) -> Weight {
+  proved require self_weight + child_totals.sum() <= Int.max_value()
+  claim never panics
+
+  self_weight + child_totals.sum()
 }

@@ -1,7 +1,7 @@
 // The rules that are about several calls. This file is only here for its proofs, and has no
 // `pub module` line, so the package's users can't import it.
 
-import ./calltree { Builder, Recorder, TooHeavy, Tree, Weight }
+import ./calltree { Builder, Order, Recorder, TooHeavy, Tree, Weight }
 
 type Paths<L> = List<(List<L>, Weight)>
 
@@ -68,30 +68,56 @@ proof fn part_of_the_weight<L: Key + Ordered + Copy + Owned>(parts: [Paths<L>], 
     <= parts.flat_map(part => part).sum(pair => pair.1)
 }
 
-// Generic code is only proved for the types and closures that it's given. So these make every call
-// that has a claim, with Int labels and with Text ones.
-pub fn for_ints(paths: Paths<Int>, label: Int, number: Weight) {
-  call_everything(paths, label, number)
+// Any values that a caller could pass.
+pub data Inputs<L: Key + Ordered + Copy + Owned> {
+  tree: Tree<L>,
+  other: Tree<L>,
+  builder: Builder<L>,
+  recorder: Recorder<L>,
+  paths: Paths<L>,
+  path: List<L>,
+  label: L,
+  number: Weight,
+  time: Int,
+  order: Order,
 }
 
-pub fn for_texts(paths: Paths<Text>, label: Text, number: Weight) {
-  call_everything(paths, label, number)
-}
+// Generic code is only proved for the types and closures that it's given. So these make every
+// public call, with Int labels and with Text ones.
+pub fn for_ints(inputs: Inputs<Int>) { call_everything(inputs) }
+pub fn for_texts(inputs: Inputs<Text>) { call_everything(inputs) }
 
-fn call_everything<L: Key + Ordered + Copy + Owned>(paths: Paths<L>, label: L, number: Weight) {
-  _ = merge_parts(paths, [paths])
-  tree = Tree<L>.of_paths(paths)
-  _ = tree.find([label])?.path()
-  _ = tree.root().children()
-  _ = tree.root().parent()?.is_leaf()
-  _ = tree.weighted_paths()
-  _ = tree.compare(tree)
-  _ = tree.pruned(number).pruned_to_depth(number).pruned_where(node => node.label() == label)
-  _ = tree.inverted().collapsed().collapsed_direct().focused(label)
+// Failures are caught, and edits are made to copies, so that no call narrows a later one's inputs.
+fn call_everything<L: Key + Ordered + Copy + Owned>(inputs: Inputs<L>) {
+  claim never panics
 
-  var recorder = Recorder<L>.new()
-  recorder.begin(label, 0)
-  _ = recorder.tree_at(number)
-  recorder.end(label, number)
-  _ = recorder.tree()
+  Inputs { tree, other, builder, recorder, paths, path, label, number, time, order } = inputs
+  _ = Tree<L>.of_paths(paths) catch _ {}
+  _ = tree.merged(other) catch _ {}
+  _ = merge_parts(paths, [paths]) catch _ {}
+
+  _ = (tree.total(), tree.size(), tree.root(), tree.weighted_paths())
+  if tree.find(path) is some(node) {
+    _ = (node.label(), node.path(), node.self_weight(), node.total())
+    _ = (node.parent(), node.children(), node.is_leaf())
+  }
+
+  tree.walk((_, _) => {}, order)
+  _ = tree.compare(other).map(((_, change)) => (change.self_change(), change.total_change()))
+
+  _ = (tree.pruned(number), tree.pruned_to_depth(number))
+  _ = tree.pruned_where(node => node.label() == label)
+  _ = (tree.inverted(), tree.focused(label), tree.collapsed(), tree.collapsed_direct())
+
+  var with_path = copy builder, with_tree = copy builder
+  with_path.add(path, number) catch _ {}
+  with_tree.add_tree(tree) catch _ {}
+  _ = (Builder<L>.new(), builder.tree())
+
+  var begun = copy recorder, ended = copy recorder
+  begun.begin(label, time) catch _ {}
+  ended.end(label, time) catch _ {}
+  _ = (Recorder<L>.new(), recorder.total())
+  _ = recorder.tree() catch _ {}
+  _ = recorder.tree_at(time) catch _ {}
 }

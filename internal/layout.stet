@@ -66,6 +66,7 @@ fn order_by_level(table_steps: [Step], ranks: [Size]) -> Levels {
   claim marks_children(result.first_child, result.steps)
   claim is_renumbered(table_steps, ranks, result.steps, result.nodes)
   claim every node in 0..result.steps.size { result.nodes.has(node) }
+  claim never panics
 
   siblings = link_siblings(table_steps, ranks)
   var steps: List<Step> = [table_steps[root]], paths: List<Size> = [root]
@@ -87,6 +88,7 @@ fn order_by_level(table_steps: [Step], ranks: [Size]) -> Levels {
       }
     }
 
+    proof if parent == paths.size { none_is_left(table_steps, paths, nodes) }
     var path = siblings.first[paths[parent]]
     for _placed in 0..siblings.counts[paths[parent]] {
       invariant parent < steps.size == paths.size and first_child[parent] <= steps.size

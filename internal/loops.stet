@@ -22,6 +22,7 @@ type Undo { node: Size, slot: Size, latest: Size }
 // For each node that closes a loop, returns the ancestor that has the same collapsed path. For any
 // other node, returns the node itself. It takes constant time for each, however deep they are.
 pub fn loop_starts<L: Key + Ordered + Copy + Owned>(shape: Shape<L>) -> List<Size> {
+  claim never panics
   claim result.size == shape.size() and result[root] == root
   claim every node in 1..result.size { is_start(shape, node, result[node]) }
 
@@ -33,6 +34,7 @@ pub fn loop_starts<L: Key + Ordered + Copy + Owned>(shape: Shape<L>) -> List<Siz
 
   // For each label, the nearest ancestor that has it, or the root if there's none.
   var latest = List<Size>.filled(shape.size(), root)
+  proof paths.has_few_labels(shape)
   var undos = List<Undo>()
   visits = shape.depth_first()
   for done, visit in visits[1..] {
@@ -48,6 +50,8 @@ pub fn loop_starts<L: Key + Ordered + Copy + Owned>(shape: Shape<L>) -> List<Siz
       invariant is_at(shape, top(undos, visit.depth - 1 + left), slots, latest)
       invariant paths.hangs_from(shape, visit.node, top(undos, visit.depth - 1 + left))
 
+      prove root < undo.node < shape.size()
+      prove shape.number_of(undo.node) < latest.size
       slots[lengths[undo.node]] = undo.slot
       latest[shape.label_number(undo.node)] = undo.latest
     }
@@ -57,8 +61,12 @@ pub fn loop_starts<L: Key + Ordered + Copy + Owned>(shape: Shape<L>) -> List<Siz
     proof finds_loop(shape, visit.node)
     undos.truncate(visit.depth - 1)
     node = visit.node
+    prove root < node < shape.size() and latest.size == shape.size()
+    prove shape.number_of(node) < latest.size
     length = lengths[shape.parent(node)]
     earlier = replace(edit latest[shape.label_number(node)], node)
+
+    prove earlier < lengths.size
 
     // An earlier occurrence doesn't count if it was inside a loop that has since been cut out.
     is_loop = earlier != root and lengths[earlier] <= length and slots[lengths[earlier]] == earlier

@@ -177,12 +177,18 @@ pub data Visit { node: Size, depth: Size }
 pub fn Shape.depth_first(self, weights: [Int] = []) -> List<Visit> {
   require weights.is_empty() or weights.size == @size()
   claim visits_each_once(self, result)
+  claim never panics
   claim is_depth_first(self, result) and has_siblings_in_order(self, weights, result)
 
   var visits = List<Visit>(), pending: List<Visit> = [Visit { node: root, depth: 0 }]
   for _done in 0..@size() {
     invariant visits.size == _done and is_partly_visited(self, weights, visits, pending)
 
+    invariant has_no_gaps(self, visits, pending)
+
+    proof if pending.is_empty() { all_are_visited(self, visits) }
+    prove pending.size > 0
+    prove pending[pending.size - 1].node < @size()
     spec before = (visits, pending)
     visit = pending.pop() else panic("every node can be reached from the root")
     visits.push(visit)
@@ -198,9 +204,17 @@ pub fn Shape.depth_first(self, weights: [Int] = []) -> List<Visit> {
       pending.push(Visit { node, depth: visit.depth + 1 })
     }
 
+    spec unsorted = pending[waiting..]
+    prove every node in first..end { unsorted[end - 1 - node].node == node }
     if not weights.is_empty() { pending[waiting..].sort_by(child => weights[child.node]) }
     prove pending == rest + pending[waiting..]
     proof one_more_visit(self, weights, before.0, before.1, pending[waiting..])
+    prove is_permutation(unsorted, pending[waiting..])
+    prove every node in first..end { lists(pending[waiting..], node) } by {
+      prove pending[waiting..].has(unsorted[end - 1 - node])
+    }
+
+    proof no_gaps_after_visit(self, before.0, before.1, pending[waiting..])
   }
 
   proof pigeonhole_in_range(visits, visit => visit.node, 0, @size())
@@ -220,6 +234,7 @@ pub fn Shape.walk<L: Key + Ordered + Copy + Owned, E>(
       path == @paths()[if at == 0 { root } else { visits[at - 1].node }]
     }
 
+    prove if is_listed { next.node < @size() }
     if next.node != root {
       path.truncate(next.depth - 1)
       path.push(@label(next.node))

@@ -134,6 +134,36 @@ spec fn is_partly_placed(
     }
 }
 
+// A list that has every number below `count` has at least that many items.
+proof fn covers_range(numbers: [Int], count: Int) {
+  require count >= 0, every number in 0..count { numbers.has(number) }
+  claim count <= numbers.size
+
+  pigeonhole_in_range(range_list(0, count), number => numbers.find(number) else 0, 0, numbers.size)
+}
+
+// So a list with an item for each node has room for one for each label.
+pub proof fn has_few_labels<L: Key + Ordered + Copy + Owned>(shape: Shape<L>) {
+  claim every node in 1..shape.size() { 0 <= shape.number_of(node) < shape.size() }
+
+  covers_range(shape.steps.map(step => step.label), shape.labels.size)
+}
+
+// If the children of every placed path are placed too, then the whole table is.
+proof fn none_is_left(table_steps: [Step], paths: [Size], nodes: [Size]) {
+  require nodes.size == table_steps.size >= 1, is_placed(root, paths, nodes)
+  require every path in 1..table_steps.size {
+    table_steps[path].parent < path
+      and if is_placed(table_steps[path].parent, paths, nodes) { is_placed(path, paths, nodes) }
+  }
+
+  claim table_steps.size <= paths.size
+
+  prove every path in 0..nodes.size { is_placed(path, paths, nodes) }
+
+  pigeonhole_in_range(nodes, node => node, 0, paths.size)
+}
+
 // `path` is the first child of `parent` that hasn't been placed, or the root if they all have.
 spec fn is_next_child(
   table_steps: [Step],

@@ -143,3 +143,45 @@ proof fn one_more_visit<L: Key + Ordered + Copy + Owned>(
   prove parents_are_visited(shape, visits + [visit], visits + [visit])
   prove parents_are_visited(shape, visits + [visit], rest + children)
 }
+
+spec fn lists(visits: [Visit], node: Int) -> Bool {
+  any visit in visits { visit.node == node }
+}
+
+// The root and the children of each visited node are either visited or pending.
+spec fn has_no_gaps<L: Key + Ordered + Copy + Owned>(
+  shape: Shape<L>,
+  visits: [Visit],
+  pending: [Visit],
+) -> Bool {
+  every node in 0..shape.size() {
+    if node == root or lists(visits, shape.parent_of(node)) {
+      lists(visits, node) or lists(pending, node)
+    }
+  }
+}
+
+proof fn no_gaps_after_visit<L: Key + Ordered + Copy + Owned>(
+  shape: Shape<L>,
+  visits: [Visit],
+  pending: [Visit],
+  children: [Visit],
+) {
+  spec visit = pending[pending.size - 1]
+
+  require pending.size > 0, visit.node < shape.size(), has_no_gaps(shape, visits, pending)
+  require every node in shape.first_child[visit.node]..shape.first_child[visit.node + 1] {
+    lists(children, node)
+  }
+
+  claim has_no_gaps(shape, visits + [visit], pending[..pending.size - 1] + children)
+}
+
+proof fn all_are_visited<L: Key + Ordered + Copy + Owned>(shape: Shape<L>, visits: [Visit]) {
+  require has_no_gaps(shape, visits, [])
+  claim shape.size() <= visits.size
+
+  prove every node in 0..shape.size() { lists(visits, node) }
+
+  covers_range(visits.map(visit => visit.node), shape.size())
+}
