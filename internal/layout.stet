@@ -95,6 +95,8 @@ fn order_by_level(table_steps: [Step], ranks: [Size]) -> Levels {
       invariant is_rooted(steps, ranks.size)
         and is_in_order(steps)
         and marks_children(first_child, steps)
+
+      // `paths` and `nodes` still undo each other.
       invariant is_partly_placed(table_steps, ranks, steps, paths, nodes)
       invariant is_next_child(table_steps, ranks, steps, paths, nodes, parent, path)
       invariant siblings.left[path] == siblings.counts[paths[parent]] - _placed

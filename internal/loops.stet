@@ -51,7 +51,6 @@ pub fn loop_starts<L: Key + Ordered + Copy + Owned>(shape: Shape<L>) -> List<Siz
       invariant paths.hangs_from(shape, visit.node, top(undos, visit.depth - 1 + left))
 
       prove root < undo.node < shape.size()
-      prove shape.number_of(undo.node) < latest.size
       slots[lengths[undo.node]] = undo.slot
       latest[shape.label_number(undo.node)] = undo.latest
     }
@@ -61,8 +60,6 @@ pub fn loop_starts<L: Key + Ordered + Copy + Owned>(shape: Shape<L>) -> List<Siz
     proof finds_loop(shape, visit.node)
     undos.truncate(visit.depth - 1)
     node = visit.node
-    prove root < node < shape.size() and latest.size == shape.size()
-    prove shape.number_of(node) < latest.size
     length = lengths[shape.parent(node)]
     earlier = replace(edit latest[shape.label_number(node)], node)
 

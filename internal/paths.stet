@@ -184,6 +184,7 @@ pub fn Shape.depth_first(self, weights: [Int] = []) -> List<Visit> {
   for _done in 0..@size() {
     invariant visits.size == _done and is_partly_visited(self, weights, visits, pending)
 
+    // No node is passed over, so one is pending until they've all been visited.
     invariant has_no_gaps(self, visits, pending)
 
     proof if pending.is_empty() { all_are_visited(self, visits) }
@@ -210,9 +211,7 @@ pub fn Shape.depth_first(self, weights: [Int] = []) -> List<Visit> {
     prove pending == rest + pending[waiting..]
     proof one_more_visit(self, weights, before.0, before.1, pending[waiting..])
     prove is_permutation(unsorted, pending[waiting..])
-    prove every node in first..end { lists(pending[waiting..], node) } by {
-      prove pending[waiting..].has(unsorted[end - 1 - node])
-    }
+    prove every node in first..end { lists(pending[waiting..], node) }
 
     proof no_gaps_after_visit(self, before.0, before.1, pending[waiting..])
   }
