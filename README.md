@@ -112,8 +112,8 @@ The claims are beside the code, and those about several calls are in proved.stet
 
 ### Where the proofs stop
 - They're checked for Int and Text labels, and not for your own label types.
-- `pruned_where` is proved for three tests: by total, by depth and by label. It's the same code for
-  any other, but no proof covers yours.
+- `pruned_where` is proved for a test that picks any set of paths. One that keeps state between its
+  calls is only tested.
 - They don't cover running out of memory, or a panic in your own closure. The sign of a weight or a
   depth is checked at run time.
 - They take the standard library's claims as given, including some about its sorts that it assumes.

@@ -75,6 +75,7 @@ pub data Inputs<L: Key + Ordered + Copy + Owned> {
   builder: Builder<L>,
   recorder: Recorder<L>,
   paths: Paths<L>,
+  picked: List<List<L>>,
   path: List<L>,
   label: L,
   number: Weight,
@@ -91,7 +92,8 @@ pub fn for_texts(inputs: Inputs<Text>) { call_everything(inputs) }
 fn call_everything<L: Key + Ordered + Copy + Owned>(inputs: Inputs<L>) {
   claim never panics
 
-  Inputs { tree, other, builder, recorder, paths, path, label, number, time, order } = inputs
+  Inputs { tree, other, builder, recorder, paths, picked, path, label, number, time, order } =
+    inputs
   _ = Tree<L>.of_paths(paths) catch _ {}
   _ = tree.merged(other) catch _ {}
   _ = merge_parts(paths, [paths]) catch _ {}
@@ -106,8 +108,10 @@ fn call_everything<L: Key + Ordered + Copy + Owned>(inputs: Inputs<L>) {
   _ = tree.compare(other).map(((_, change)) => (change.self_change(), change.total_change()))
 
   _ = (tree.pruned(number), tree.pruned_to_depth(number))
-  _ = tree.pruned_where(node => node.label() == label)
   _ = (tree.inverted(), tree.focused(label), tree.collapsed(), tree.collapsed_direct())
+
+  // Any caller's test picks some set of paths, so this one stands for them all.
+  _ = tree.pruned_where(node => picked.has(node.path()))
 
   var with_path = copy builder, with_tree = copy builder
   with_path.add(path, number) catch _ {}

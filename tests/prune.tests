@@ -1,5 +1,8 @@
 import calltree { Tree }
-import ./model { Label, Sample, model_of, pruned_rows, rewritten_rows, rows, total_under, tree_of }
+import ./model {
+  Label, Sample, expected_rows, is_prefix, model_of, pruned_rows, rewritten_rows, rows, total_under,
+  tree_of,
+}
 
 fn spending() -> Tree<Text> {
   Tree<Text>.of_paths([(["food", "bread"], 5), (["food", "salt", "sea"], 4), (["gum"], 1)])
@@ -58,4 +61,31 @@ test "pruning a label cuts each path before it, and survivors keep their totals"
   expect pruned
     == rewritten_rows(model_of(samples), path => copy path[..path.find(label) else path.size])
   for row in pruned { expect row.total == total_under(model_of(samples), row.path) }
+}
+
+// The answers are handed out in turn, so asking about a node twice or out of place would show.
+test "a test with state is asked once about each child of a survivor, and is obeyed" (
+  samples: List<Sample>,
+  answers: List<Bool>,
+) {
+  var asked = List<List<Int>>(), picked = List<List<Int>>()
+  pruned = tree_of(samples).pruned_where(node => {
+    is_picked = answers.get(asked.size) == true
+    asked.push(node.path())
+    if is_picked { picked.push(node.path()) }
+    is_picked
+  })
+
+  paths = model_of(samples)
+  survivors = rewritten_rows(paths, path => {
+    var kept = copy path
+    while picked.any(gone => is_prefix(gone, kept)) { _ = kept.pop() }
+    kept
+  })
+
+  expect rows(pruned) == survivors
+  for row in survivors { expect row.total == total_under(paths, row.path) }
+  expect asked.sorted() == expected_rows(paths)[1..]
+    .map(row => row.path)
+    .filter(path => { survivors.any(row => row.path == path[..path.size - 1]) })
 }
