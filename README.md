@@ -94,7 +94,8 @@ These hold for trees of any width, depth and weight.
   that it lost.
 - **Inverting, focusing and collapsing.** The result has exactly the nodes that this page and
   NOTES.md describe, and each self weight is on its path's reversed, shortened or collapsed form.
-  After `collapsed()`, no path has a label twice.
+  A collapse leaves each self weight with the label that had it. After `collapsed()`, no path has a
+  label twice, and after `collapsed_direct()`, no label follows itself.
 - **No weight is lost.** Pruning, collapsing and inverting keep the grand total, and the totals of a
   focus's two trees add up to it.
 - **Events.** An event is refused exactly when it's backdated, is mismatched or would overflow the
@@ -124,7 +125,7 @@ The claims are beside the code, and those about several calls are in proved.stet
 - `weighted_paths`, `size`, `total_change` and the errors' texts.
 - That a pruning's survivors keep their totals, and that `pruned_where` only asks about the children
   of survivors.
-- That a collapse leaves each label with the self weight that it had.
+- That a collapse never shows one label leading straight to another unless it did.
 
 The tests compare each operation with a plain list of paths (tests/model.tests), on small generated
 trees and on wide, bushy, deep and heavy ones (tests/shapes.tests). test/large.stet runs the

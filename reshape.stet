@@ -220,6 +220,12 @@ pub fn Tree.collapsed_direct(self) -> Tree<L> {
       and result.weight_of(path) == weight_on(path, shortened, @self_weights)
   }
 
+  claim every path: List<L> {
+    if result.has(path) {
+      every at in 1..path.size { path[at - 1] != path[at] }
+    }
+  }
+
   into =
     List<Size>.filled_by(@size(), at => if @repeats_parent(at) { @shape.parent(at) } else { at })
   prove every at in 1..@size() {
@@ -239,7 +245,8 @@ fn Tree.repeats_parent(self, at: Size) -> Bool {
 }
 
 spec fn without_repeats<L: Key + Ordered + Copy + Owned>(path: [L]) -> List<L> {
-  claim result.size <= path.size
+  claim result.size <= path.size and result.last() == path.last()
+  claim every at in 1..result.size { result[at - 1] != result[at] }
 
   last = path.last() else return []
   before = path[..path.size - 1]

@@ -58,3 +58,15 @@ test "a direct collapse removes each path's repeats" (samples: List<Sample>) {
   expect rows(tree_of(samples).collapsed_direct())
     == rewritten_rows(model_of(samples), without_repeats)
 }
+
+// Returns each label with the one that leads straight to it, which is none at the top level.
+fn calls(tree: Tree<Int>) -> List<(Int?, Int?)> {
+  rows(tree).map(row => (row.path.get(row.path.size - 2), row.path.last()))
+}
+
+test "neither collapse shows a call that never happened" (samples: List<Sample>) {
+  tree = tree_of(samples)
+  for collapsed in [tree.collapsed(), tree.collapsed_direct()] {
+    expect calls(collapsed).all(call => calls(tree).has(call))
+  }
+}
