@@ -112,7 +112,8 @@ These hold for trees of any width, depth and weight.
 The claims are beside the code, and those about several calls are in proved.stet.
 
 ### Where the proofs stop
-- They're checked for Int and Text labels, and not for your own label types.
+- They're checked for Int and Text labels. Other types are only tested, with u64s, lists, tuples and
+  records (tests/labels.tests).
 - `pruned_where` is proved for a test that picks any set of paths. One that keeps state between its
   calls is only tested.
 - They don't cover running out of memory, or a panic in your own closure. The sign of a weight or a

@@ -1,0 +1,79 @@
+// The proofs are for Int and Text labels. These tests spell the model's four labels in other types,
+// in the same order, and expect every operation to give what it does for Ints.
+
+import calltree { Order, Tree }
+import ./model { Label, Row, Sample, model_of, tree_of, walked_rows }
+
+data Frame { file: Text, line: Int }
+
+Frame is Ordered
+
+test "other types of label give the same trees as Ints" (
+  a: List<Sample>,
+  b: List<Sample>,
+  label: Label,
+  min_total: u8,
+) {
+  expected = outcomes<Int>([0, 1, 2, 3], a, b, label, min_total)
+  expect expected[0] == walked_rows(tree_of(a), :by_label)
+
+  expect outcomes<Text>(["", "\u{0}", "z", "é"], a, b, label, min_total) == expected
+  expect outcomes<u64>([0, 1, 1 << 63, u64.max_value()], a, b, label, min_total) == expected
+  expect outcomes<List<u8>>([[], [0], [0, 0], [255]], a, b, label, min_total) == expected
+  places: List<(Text, Int)> = [("a", -1), ("a", 9), ("a", 10), ("b", -5)]
+  expect outcomes(places, a, b, label, min_total) == expected
+  frames = places.map(((file, line)) => Frame { file, line })
+  expect outcomes(frames, a, b, label, min_total) == expected
+}
+
+// Returns the rows of each operation's result, with each label as its position in `names`.
+fn outcomes<L: Key + Ordered + Copy + Owned>(
+  names: [L],
+  a: [Sample],
+  b: [Sample],
+  label: Label,
+  min_total: u8,
+) -> List<List<Row>> {
+  (tree, other) = (spelled(names, a), spelled(names, b))
+  focus = tree.focused(names[label])
+  trees = [
+    tree,
+    tree.merged(other),
+    tree.pruned(min_total),
+    tree.inverted(),
+    tree.collapsed(),
+    tree.collapsed_direct(),
+    focus.tree,
+    focus.left_out,
+  ]
+
+  changes = tree.compare(other).map(((path, change)) => Row {
+    path: positions(names, path),
+    self_weight: change.self_change(),
+    total: change.total_change(),
+  })
+
+  trees.flat_map(made => Order.all.map(order => numbered_rows(names, made, order))) + [changes]
+}
+
+fn spelled<L: Key + Ordered + Copy + Owned>(names: [L], samples: [Sample]) -> Tree<L> {
+  Tree<L>.of_paths(model_of(samples).map(((path, weight)) => (path.map(at => names[at]), weight)))
+}
+
+fn numbered_rows<L: Key + Ordered + Copy + Owned>(
+  names: [L],
+  tree: Tree<L>,
+  order: Order,
+) -> List<Row> {
+  var rows = List<Row>()
+  tree.walk(order: order, visit: (path, node) => {
+    total = tree.find(path)?.total() else panic("a walked path wasn't found")
+    rows.push(Row { path: positions(names, path), self_weight: node.self_weight(), total })
+  })
+
+  rows
+}
+
+fn positions<L: Equal>(names: [L], path: [L]) -> List<Int> {
+  path.map(label => names.find(label) else panic("the tree made up a label"))
+}
