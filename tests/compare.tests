@@ -1,5 +1,5 @@
 import calltree { Change, Tree, Weights }
-import ./model { Sample, expected_changes, model_of, total_under, tree_of }
+import ./model { Sample, expected_changes, model_of, total_under, tree_of, weight_at }
 
 test "a comparison shows what grew, went and came" {
   before = Tree<Text>.of_paths([(["food"], 2), (["food", "tea"], 3), (["rent"], 0)])
@@ -26,6 +26,16 @@ test "each path of either tree appears once, with its weights in both" (
   expect changes == expected_changes(model_of(a), model_of(b))
   expect changes.sum(((_, change)) => change.self_change())
     == total_under(model_of(b), []) - total_under(model_of(a), [])
+}
+
+test "a path's changes are its weights after, less its weights before" (
+  a: List<Sample>,
+  b: List<Sample>,
+) {
+  for (path, change) in tree_of(a).compare(tree_of(b)) {
+    expect change.self_change() == weight_at(model_of(b), path) - weight_at(model_of(a), path)
+    expect change.total_change() == total_under(model_of(b), path) - total_under(model_of(a), path)
+  }
 }
 
 data Slower { by: Int }

@@ -17,6 +17,10 @@ pub fn tree_of(samples: [Sample]) -> Tree<Int> { Tree<Int>.of_paths(model_of(sam
 
 pub fn is_prefix(prefix: [Int], path: [Int]) -> Bool { path.first_items(prefix.size) == prefix }
 
+pub fn weight_at(model: Model, wanted: [Int]) -> Int {
+  model.sum(((path, weight)) => if path == wanted { weight } else { 0 })
+}
+
 pub fn total_under(model: Model, prefix: [Int]) -> Int {
   model.sum(((path, weight)) => if is_prefix(prefix, path) { weight } else { 0 })
 }
@@ -30,7 +34,7 @@ pub fn expected_rows(model: Model) -> List<Row> {
 
   prefixes.sorted().map(prefix => Row {
     path: prefix,
-    self_weight: model.sum(((path, weight)) => if path == prefix { weight } else { 0 }),
+    self_weight: weight_at(model, prefix),
     total: total_under(model, prefix),
   })
 }

@@ -54,3 +54,14 @@ test "a tree's weighted paths rebuild it" (samples: List<Sample>) {
   tree = tree_of(samples)
   expect Tree<Int>.of_paths(tree.weighted_paths()) == tree
 }
+
+test "the weighted paths are in dictionary order, and none could be left out" (
+  samples: List<Sample>,
+) {
+  tree = tree_of(samples)
+  weighted = tree.weighted_paths()
+  for at in 0..weighted.size {
+    expect at == 0 or weighted[at - 1].0 < weighted[at].0
+    expect Tree<Int>.of_paths(weighted[..at] + weighted[at + 1..]) != tree
+  }
+}
