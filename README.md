@@ -73,9 +73,12 @@ label, for the empty path.
 | `collapsed_direct()` | Folds only a label that follows itself, so `a a b a` becomes `a b a`. |
 
 Nothing recurses, so a path can be any length. On a million nodes, most of these calls take under
-half a second. But `inverted`, `weighted_paths` and `compare` take a step for each label of each path
-that they handle, which is quadratic in the depth if every level has weight. So collapse or prune
-recursion that's tens of thousands deep before you call them.
+half a second. But three take a step for each label of each path that they handle.
+- `compare` copies every path, so it's quadratic in the depth whatever the weights are. One path of
+  20,000 labels takes 1.6 GB. Use `compare_each` for deep trees, since it copies none.
+- `inverted` and `weighted_paths` handle the paths that have a self weight, and `weighted_paths` the
+  leaves too. That's quadratic if every level has one, and inverting recursion that's 40,000 deep
+  takes about 18 s. So collapse recursion first, or cut other deep paths with `pruned_to_depth`.
 
 ## What's proved
 These hold for trees of any width, depth and weight.

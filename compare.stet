@@ -16,6 +16,7 @@ pub fn Change.self_change(self) -> Int {
 pub fn Change.total_change(self) -> Int { (@after?.total else 0) - (@before?.total else 0) }
 
 // Lists each path of either tree once, changed or not, in dictionary order. The root comes first.
+// It copies each path, so its memory is quadratic in a tree's depth.
 pub fn Tree.compare(self, after: Tree<L>) -> List<(List<L>, Change)> {
   var changes = List<(List<L>, Change)>()
   @compare_each(after, (path, change) => changes.push((copy path, change)))
