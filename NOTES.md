@@ -2,12 +2,20 @@
 
 ## Open questions about the spec
 - **Is a float an "ordered type"?** It's taken not to be, since a NaN has no place in an order and
-  isn't equal to itself, so its paths would never meet. Every other type that has `<` can be a label.
+  isn't equal to itself, so its paths would never meet. A type that borrows, such as a Str, can't be
+  a label either, since a tree keeps its labels. Any other type that has `<` and holds neither can.
 - **Does "labels recur" cover `a > b > a`, or only `a > a`?** Both are offered, and the plain call
   covers both.
 - **Should `collapsed()` drop the weightless nodes of a loop that it cuts out?** It keeps them, as
   building keeps a path with no weight, so `a b a c` leaves `a b` beside `a c`. That shows that `a`
   led to `b`. A caller who doesn't want such nodes can follow with `pruned(1)`.
+- **Should a label inside a loop keep its total?** It doesn't. Once `a b a c` is collapsed, its
+  weight is on `a c`, so a focus on `b` no longer finds it. The alternative, `a b c`, would keep it
+  under `b`, but would show `b` leading straight to `c`, which never happened.
+- **Does inverting have to be fast on very deep recursion?** It's taken not to, and the time is
+  quadratic in the depth if every level has weight. Where the labels differ, the result is that
+  large too. But for `a a a …` it's small, and a table of the suffixes that are already reversed
+  would make that case linear, at the cost of more time and memory for ordinary trees.
 - **Who is "the builder" that decides on unfinished spans and traversal?** It's taken to be this
   package's author. README.md gives the decisions.
 
