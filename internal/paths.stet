@@ -188,7 +188,6 @@ pub fn Shape.depth_first(self, weights: [Int] = []) -> List<Visit> {
     invariant has_no_gaps(self, visits, pending)
 
     proof if pending.is_empty() { all_are_visited(self, visits) }
-    prove pending.size > 0
     prove pending[pending.size - 1].node < @size()
     spec before = (visits, pending)
     visit = pending.pop() else panic("every node can be reached from the root")
