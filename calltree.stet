@@ -227,10 +227,11 @@ fn add_up(first_child: [Size], self_weights: [Weight]) -> List<Weight> {
     // The nodes that are done, but whose parents aren't, hold all the weight that's been seen.
     invariant totals[node..first_child[node]].sum() == self_weights[node..].sum()
 
-    prove self_weights[node..].sum() <= self_weights.sum()
-    prove totals[first_child[node]..first_child[node + 1]].sum()
-      <= totals[node + 1..first_child[node + 1]].sum()
-    totals[node] = total_of(self_weights[node], totals[first_child[node]..first_child[node + 1]])
+    (first, end) = (first_child[node], first_child[node + 1])
+    proof one_more_total(self_weights, totals, node, first, end)
+    spec waiting = totals[node + 1..first]
+    totals[node] = total_of(self_weights[node], totals[first..end])
+    prove totals[node..first] == [totals[node]] + waiting
   }
 
   totals

@@ -91,3 +91,17 @@ proof fn same_totals<L: Key + Ordered + Copy + Owned>(a: Tree<L>, b: Tree<L>, fr
     prove a.totals[first..end] == b.totals[first..end]
   }
 }
+
+// A node's total fits in the grand total, and takes the place of its children's, which are those
+// from `first` to `end`.
+proof fn one_more_total(self_weights: [Weight], totals: [Weight], node: Int, first: Int, end: Int) {
+  require 0 <= node < first <= end <= totals.size == self_weights.size
+  require totals[node + 1..end].sum() == self_weights[node + 1..].sum()
+
+  spec total = self_weights[node] + totals[first..end].sum()
+  claim total <= self_weights.sum()
+  claim total + totals[node + 1..first].sum() == self_weights[node..].sum()
+
+  prove self_weights[node..].sum() <= self_weights.sum()
+  prove totals[first..end].sum() <= totals[node + 1..end].sum()
+}
