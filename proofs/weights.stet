@@ -101,7 +101,4 @@ proof fn one_more_total(self_weights: [Weight], totals: [Weight], node: Int, fir
   spec total = self_weights[node] + totals[first..end].sum()
   claim total <= self_weights.sum()
   claim total + totals[node + 1..first].sum() == self_weights[node..].sum()
-
-  prove self_weights[node..].sum() <= self_weights.sum()
-  prove totals[first..end].sum() <= totals[node + 1..end].sum()
 }
