@@ -1,23 +1,7 @@
 # Notes
 
 ## Open questions about the spec
-- **Is a float an "ordered type"?** It's taken not to be, since a NaN has no place in an order and
-  isn't equal to itself, so its paths would never meet. A type that borrows, such as a Str, can't be
-  a label either, since a tree keeps its labels. Any other type that has `<` and holds neither can.
-- **Does "labels recur" cover `a > b > a`, or only `a > a`?** Both are offered, and the plain call
-  covers both.
-- **Should `collapsed()` drop the weightless nodes of a loop that it cuts out?** It keeps them, as
-  building keeps a path with no weight, so `a b a c` leaves `a b` beside `a c`. That shows that `a`
-  led to `b`. A caller who doesn't want such nodes can follow with `pruned(1)`.
-- **Should a label inside a loop keep its total?** It doesn't. Once `a b a c` is collapsed, its
-  weight is on `a c`, so a focus on `b` no longer finds it. The alternative, `a b c`, would keep it
-  under `b`, but would show `b` leading straight to `c`, which never happened.
-- **Does inverting have to be fast on very deep recursion?** It's taken not to, and the time is
-  quadratic in the depth if every level has weight. Where the labels differ, the result is that
-  large too. But for `a a a …` it's small, and a table of the suffixes that are already reversed
-  would make that case linear, at the cost of more time and memory for ordinary trees.
-- **Who is "the builder" that decides on unfinished spans and traversal?** It's taken to be this
-  package's author. README.md gives the decisions.
+None.
 
 ## Rules that must always hold
 1. A node's total is its self weight plus its children's totals.
@@ -28,6 +12,11 @@
 5. Merging trees in any order gives the tree that all their paths would have built.
 6. A comparison shows each path of either tree once, so its changes add up to the whole difference.
 7. A mismatched or backdated event is refused, and changes nothing.
+8. In a table by label, the rows' self weights and the root's add up to the grand total, and a row's
+   total is the weight that a focus on its label keeps.
+9. A row's total is the sum of its callers' shares, and is also its self weight plus its callees'
+   shares.
+10. Making, reading and comparing tables never fails or crashes, on any tree.
 
 ## Other rules that a user would notice
 - A path or a span with no weight still gets its nodes, and they count in `==` and in a comparison.
@@ -41,3 +30,31 @@
 - A focus's `left_out` keeps the nodes that led to the label, even if they now have no weight.
 - Siblings with equal totals are walked in the order of their labels.
 - A comparison lists unchanged paths too, and tells a missing path from one that has no weight.
+
+### The table by label
+- Each label in the tree has one row, even with no weight, and looking up any other finds none. The
+  root has no row, so the table gives its self weight separately.
+- A path counts once in a row's total, and once in a caller's or a callee's, however often the label
+  or the call recurs on it.
+- A row lists each caller and callee once, even with no weight, and a label can be its own. The root
+  calls each top-level label, and can't be mistaken for a label.
+- A path's self weight is in the share of the caller before the label's first occurrence, and of the
+  callee after its last, if there is one.
+- Rows that tie go by label. Callers and callees go by largest total, then the root, then by label.
+- Comparing tables lists each label of either once, changed or not, in label order, and tells a
+  missing label from one that has no weight.
+- Making a table and reading all of it takes time and memory roughly in proportion to the number of
+  nodes, whatever the depth or the number of labels. A million nodes take a few seconds at most.
+
+### Decisions that the owner has confirmed
+- Floats and borrowed types aren't labels. A NaN has no place in an order and isn't equal to itself,
+  and a tree keeps its labels, so it can't hold a Str. Any other type that has `<` and holds neither
+  can be a label.
+- Both collapses stay. `collapsed_direct()` covers `a a`, and `collapsed()` covers `a b a` too.
+- A collapse keeps a loop's weightless nodes, so `a b a c` leaves `a b` beside `a c`. That shows
+  that `a` led to `b`. A caller who doesn't want such nodes can follow with `pruned(1)`.
+- A collapse needn't keep the totals of the labels inside a loop. The weight of `a b a c` goes to
+  `a c`, since `a b c` would show `b` leading straight to `c`, which never happened.
+- Inverting may be quadratic in the depth, even where its result is small.
+- "The builder" in SPEC.md is this package's author. README.md says how unfinished spans appear and
+  how trees are traversed.
