@@ -1,14 +1,16 @@
 // Summarises nested events or weighted paths as a tree of self and total weights.
 //
 // A Builder gathers weighted paths into a Tree, which has one node for each distinct path. A
-// Recorder does the same for begin and end events.
+// Recorder does the same for begin and end events. A LabelTable sums a tree up by label.
 
 pub module
 
 must terminate
 
-part builder, compare, recorder, reshape, walk, proofs/pruning, proofs/reshaping, proofs/weights
+part builder, compare, label_table, recorder, reshape, tally, walk
+part proofs/pruning, proofs/reshaping, proofs/weights
 
+import ./internal/ancestors
 import ./internal/loops
 import ./internal/paths { PathTable, Shape, root }
 

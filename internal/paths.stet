@@ -140,6 +140,9 @@ pub fn Shape.label_number(self, node: Size) -> Size {
   @steps[node].label
 }
 
+// Returns each label once, in order. A node's `label_number` is its label's position here.
+pub fn Shape.all_labels(self) -> [L] { @labels }
+
 pub fn Shape.child(self, parent: Size, label: L) -> Size? {
   require parent < @size()
   claim if result is some(node) {

@@ -116,6 +116,23 @@ fn weights_in(rows: [Row], path: [Int]) -> Weights? {
   Weights { self_weight: row.self_weight, total: row.total }
 }
 
+// Adds up the weights of the paths that `is_counted` picks.
+pub fn weight_where(model: Model, is_counted: fn([Int]) -> Bool) -> Int {
+  model.sum(((path, weight)) => if is_counted(path) { weight } else { 0 })
+}
+
+// Returns each label with its self weight and its total, in the order of the labels.
+pub fn expected_label_rows(model: Model) -> List<(Int, Int, Int)> {
+  labels_in(model).map(label => {
+    self_weight = weight_where(model, path => path.last() == label)
+    (label, self_weight, weight_where(model, path => path.has(label)))
+  })
+}
+
+fn labels_in(model: Model) -> List<Int> {
+  Set.of(model.flat_map(((path, _)) => path)).keys().sorted()
+}
+
 // Returns what a walk visits.
 pub fn walked_rows(tree: Tree<Int>, order: Order) -> List<Row> {
   var visited = List<Row>()

@@ -3,6 +3,7 @@
 
 import calltree { Builder, Tree, Weight }
 import random
+import ./label_table { check_table }
 import ./model { Model, expected_rows, rewritten_rows, rows }
 
 // Paths are drawn from `labels` labels, and weights from 0 to `heaviest`.
@@ -119,4 +120,9 @@ test "a comparison agrees with the model" (seed: u64) {
   after = paths.filter(_ => rng.chance(0.7))
   expect Tree<Int>.of_paths(before).compare(Tree<Int>.of_paths(after))
     == model.expected_changes(before, after)
+}
+
+test "a table by label agrees with the model" (seed: u64) {
+  var rng = random.new(seed)
+  check_table(draw(each(Kind.all), edit rng))
 }

@@ -1,0 +1,97 @@
+import calltree { LabelTable, RowOrder, Tree, Weight }
+import ./model { Label, Model, Sample, expected_label_rows, model_of, tree_of, weight_at }
+
+const most = Int.max_value()
+
+// A path's labels are separated by spaces.
+fn parsed(paths: [(Str, Weight)]) -> Tree<Text> {
+  Tree<Text>.of_paths(paths.map(((path, weight)) => (path.words().map(word => copy word), weight)))
+}
+
+// Shows each row as "label (self weight, total)".
+fn shown(table: LabelTable<Text>) -> List<Text> {
+  table.rows().map(row => "{row.label()} ({row.self_weight()}, {row.total()})")
+}
+
+fn ranking(table: LabelTable<Text>, order: RowOrder) -> Text {
+  table.rows(order).map(row => copy row.label()).join(" ")
+}
+
+test "a label gathers its weight from every path" {
+  table = parsed([
+    ("", 4),
+    ("main", 5),
+    ("main parse", 10),
+    ("main parse alloc", 20),
+    ("main draw", 30),
+    ("main draw alloc", 10),
+    ("alloc", 1),
+  ]).label_table()
+  expect table.root_self_weight == 4
+  expect shown(table) == ["alloc (31, 31)", "draw (30, 40)", "main (5, 75)", "parse (10, 30)"]
+  expect ranking(table, :by_total) == "main draw alloc parse"
+  expect ranking(table, :by_self_weight) == "alloc draw parse main"
+}
+
+test "a label that calls itself counts once" {
+  tree = parsed([("f", 1), ("f f", 2), ("f f f", 4), ("f f f g", 8)])
+  (table, folded) = (tree.label_table(), tree.collapsed_direct().label_table())
+  expect shown(table) == ["f (7, 15)", "g (8, 8)"]
+  expect shown(folded) == shown(table)
+}
+
+test "labels that call each other count once, and a collapse can lower their totals" {
+  tree = parsed([("a b a c", 10), ("a b a b", 3), ("b a", 5)])
+  table = tree.label_table()
+  expect shown(table) == ["a (5, 18)", "b (3, 18)", "c (10, 10)"]
+  expect ranking(table, :by_total) == "a b c" and ranking(table, :by_self_weight) == "c a b"
+  expect shown(tree.collapsed().label_table())[1] == "b (3, 8)"
+}
+
+test "ties go by label, and a weightless label isn't an absent one" {
+  table = parsed([("x", 2), ("b x", 2), ("a x", 2), ("x z", 0)]).label_table()
+  expect shown(table) == ["a (0, 2)", "b (0, 2)", "x (6, 6)", "z (0, 0)"]
+  expect table.find("z")?.total() == 0 and table.find("q") is none
+  expect ranking(table, each(:by_total, :by_self_weight)) == "x a b z"
+}
+
+test "a tree with no labels has no rows" {
+  table = parsed([("", 7)]).label_table()
+  expect table.rows(each(RowOrder.all)).is_empty() and table.root_self_weight == 7
+  expect table.find("") is none
+}
+
+test "the largest weight can recur" {
+  table = parsed([("a b a b a", most)]).label_table()
+  expect shown(table) == ["a ({most}, {most})", "b (0, {most})"]
+}
+
+pub fn check_table(paths: Model) {
+  table = Tree<Int>.of_paths(paths).label_table()
+  expect table.root_self_weight == weight_at(paths, [])
+  for order in RowOrder.all {
+    expected = expected_label_rows(paths).sorted_by(((label, self_weight, total)) => match order {
+      :by_label => (0, label)
+      :by_total => (-total, label)
+      :by_self_weight => (-self_weight, label)
+    })
+
+    expect table.rows(order)
+        .map(row => (copy row.label(), Int(row.self_weight()), Int(row.total())))
+      == expected
+  }
+
+  for row in table.rows() { expect table.find(row.label())?.label() == row.label() }
+}
+
+test "a table agrees with the model" (samples: List<Sample>) { check_table(model_of(samples)) }
+
+test "the rows hold all the weight, and a total is what a focus keeps" (
+  samples: List<Sample>,
+  label: Label,
+) {
+  tree = tree_of(samples)
+  table = tree.label_table()
+  expect table.root_self_weight + table.rows().sum(row => row.self_weight()) == tree.total()
+  expect table.find(label)?.total() == tree.focused(label).tree.find([label])?.total()
+}
