@@ -7,7 +7,7 @@ pub module
 
 must terminate
 
-part builder, compare, label_table, recorder, reshape, tally, walk
+part builder, calls, compare, label_table, recorder, reshape, tally, walk
 part proofs/pruning, proofs/reshaping, proofs/weights
 
 import ./internal/ancestors

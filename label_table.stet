@@ -8,23 +8,43 @@ pub type LabelTable<L: Key + Ordered + Copy + Owned> {
   self_weights: List<Weight>,
   totals: List<Weight>,
   pub readonly root_self_weight: Weight,  // The root has no row.
+  calls: List<WeighedCall>,
+  // For each row, the positions of the calls to its label, and of those from it.
+  calls_to: List<List<Size>>,
+  calls_from: List<List<Size>>,
 }
 
 // Pruning, and collapsing loops, can lower a label's total, so make the table before either.
 pub fn Tree.label_table(self) -> LabelTable<L> {
   labels = @shape.all_labels()
   rows = @row_numbers()
+  calls = @weighed_calls()
+  calls_to = positions_by(calls.map(weighed => some(weighed.call.callee)), labels.size)
+  calls_from = positions_by(calls.map(weighed => weighed.call.caller), labels.size)
   LabelTable {
     labels,
     self_weights: @self_weights_by(rows, labels.size),
     totals: @totals_by(rows, labels.size),
     root_self_weight: @self_weights[root],
+    calls,
+    calls_to,
+    calls_from,
   }
 }
 
 // Returns the row of each node's label, or none for the root.
 fn Tree.row_numbers(self) -> List<Size?> {
   List<Size?>.filled_by(@size(), at => if at == root { none } else { @shape.label_number(at) })
+}
+
+// For each key below `count`, lists where it is among `keys`.
+fn positions_by(keys: [Size?], count: Size) -> List<List<Size>> {
+  var positions = List<List<Size>>.filled(count, [])
+  for at in 0..keys.size {
+    if keys[at] is some(key) { positions[key].push(at) }
+  }
+
+  positions
 }
 
 // The order of a table's rows. The last two put the largest first, and ties go by label.
@@ -59,3 +79,45 @@ pub fn LabelRow.self_weight(self) -> Weight { @table.self_weights[@at] }
 
 // Returns the weight of the paths that have the label. Each counts once, even if the label recurs.
 pub fn LabelRow.total(self) -> Weight { @table.totals[@at] }
+
+// What comes straight before a row's label on some path. It borrows the table.
+pub data Caller<L: Key + Ordered + Copy + Owned> {
+  label: read L?,  // This is none for the root.
+  // The weight of the paths on which this leads straight to the row's label, each path once.
+  total: Weight,
+  // The weight of the paths on which it comes straight before that label's first occurrence.
+  share: Weight,
+}
+
+// What comes straight after a row's label on some path. It borrows the table.
+pub data Callee<L: Key + Ordered + Copy + Owned> {
+  label: read L,
+  // The weight of the paths on which the row's label leads straight to this, each path once.
+  total: Weight,
+  // The weight of the paths on which it comes straight after that label's last occurrence.
+  share: Weight,
+}
+
+// Lists each caller once, by largest total. Ties put the root first, and then go by label. The
+// shares add up to the row's total.
+pub fn LabelRow.callers(self) -> List<Caller<L>> {
+  var calls = @table.calls_to[@at].map(at => @table.calls[at])
+  calls.sort_by(weighed => (-weighed.total, weighed.call.caller else -1))
+  calls.map(weighed => Caller<L> {
+    label: if weighed.call.caller is some(row) { @table.labels[row] } else { none },
+    total: weighed.total,
+    share: weighed.caller_share,
+  })
+}
+
+// Lists each callee once, by largest total, with ties by label. The shares and the row's self
+// weight add up to its total.
+pub fn LabelRow.callees(self) -> List<Callee<L>> {
+  var calls = @table.calls_from[@at].map(at => @table.calls[at])
+  calls.sort_by(weighed => (-weighed.total, weighed.call.callee))
+  calls.map(weighed => Callee<L> {
+    label: @table.labels[weighed.call.callee],
+    total: weighed.total,
+    share: weighed.callee_share,
+  })
+}

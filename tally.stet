@@ -14,10 +14,27 @@ fn Tree.self_weights_by(self, keys: [Size?], count: Size) -> List<Weight> {
 
 // For each key, adds up the weights of the paths that go through a node with it, each path once.
 fn Tree.totals_by(self, keys: [Size?], count: Size) -> List<Weight> {
-  earlier = ancestors.nearest(@shape, keys, keys, count)
+  @tally(count, starting_once(keys, ancestors.nearest(@shape, keys, keys, count)))
+}
+
+// A node's path is in the same sets as its parent's, but for one that starts at the node and one
+// that stops there. The root's path is in no set.
+data Switch { starts: Size? = none, stops: Size? = none }
+
+// Starts each node's set, unless `earlier` has a node above it, and never stops one.
+fn starting_once(sets: [Size?], earlier: [Size]) -> List<Switch> {
+  List.filled_by(sets.size, at => Switch {
+    starts: if earlier[at] == root { sets[at] } else { none },
+  })
+}
+
+// Returns the weight of each of `count` sets of paths. A parent comes before its children, so each
+// sum is always the weight of some paths, and can't overflow.
+fn Tree.tally(self, count: Size, switches: [Switch]) -> List<Weight> {
   var sums = List<Weight>.filled(count, 0)
-  for at, total in @totals {
-    if earlier[at] == root and keys[at] is some(key) { sums[key] += total }
+  for at in 1..@size() {
+    if switches[at].starts is some(set) { sums[set] += @totals[at] }
+    if switches[at].stops is some(set) { sums[set] -= @totals[at] }
   }
 
   sums

@@ -1,5 +1,5 @@
-import calltree { LabelTable, RowOrder, Tree, Weight }
-import ./model { Label, Model, Sample, expected_label_rows, model_of, tree_of, weight_at }
+import calltree { LabelRow, LabelTable, RowOrder, Tree, Weight }
+import ./model { Label, Link, Model, Sample, expected_label_rows, model_of, tree_of, weight_at }
 
 const most = Int.max_value()
 
@@ -11,6 +11,15 @@ fn parsed(paths: [(Str, Weight)]) -> Tree<Text> {
 // Shows each row as "label (self weight, total)".
 fn shown(table: LabelTable<Text>) -> List<Text> {
   table.rows().map(row => "{row.label()} ({row.self_weight()}, {row.total()})")
+}
+
+// Shows a row as "callers > callees", with each as "label total/share".
+fn calls(table: LabelTable<Text>, label: Text) -> Text {
+  row = table.find(label) else return "no row"
+  callers =
+    row.callers().map(caller => "{caller.label else "(root)"} {caller.total}/{caller.share}")
+  callees = row.callees().map(callee => " {callee.label} {callee.total}/{callee.share}")
+  "{callers.join(", ")} >{callees.join(",")}"
 }
 
 fn ranking(table: LabelTable<Text>, order: RowOrder) -> Text {
@@ -29,6 +38,10 @@ test "a label gathers its weight from every path" {
   ]).label_table()
   expect table.root_self_weight == 4
   expect shown(table) == ["alloc (31, 31)", "draw (30, 40)", "main (5, 75)", "parse (10, 30)"]
+  expect calls(table, "alloc") == "parse 20/20, draw 10/10, (root) 1/1 >"
+  expect calls(table, "draw") == "main 40/40 > alloc 10/10"
+  expect calls(table, "main") == "(root) 75/75 > draw 40/40, parse 30/30"
+  expect calls(table, "parse") == "main 30/30 > alloc 20/20"
   expect ranking(table, :by_total) == "main draw alloc parse"
   expect ranking(table, :by_self_weight) == "alloc draw parse main"
 }
@@ -37,13 +50,20 @@ test "a label that calls itself counts once" {
   tree = parsed([("f", 1), ("f f", 2), ("f f f", 4), ("f f f g", 8)])
   (table, folded) = (tree.label_table(), tree.collapsed_direct().label_table())
   expect shown(table) == ["f (7, 15)", "g (8, 8)"]
+  expect calls(table, "f") == "(root) 15/15, f 14/0 > f 14/0, g 8/8"
+  expect calls(table, "g") == "f 8/8 >"
   expect shown(folded) == shown(table)
+  expect calls(folded, "f") == "(root) 15/15 > g 8/8"
+  expect calls(folded, "g") == "f 8/8 >"
 }
 
 test "labels that call each other count once, and a collapse can lower their totals" {
   tree = parsed([("a b a c", 10), ("a b a b", 3), ("b a", 5)])
   table = tree.label_table()
   expect shown(table) == ["a (5, 18)", "b (3, 18)", "c (10, 10)"]
+  expect calls(table, "a") == "b 18/5, (root) 13/13 > b 13/3, c 10/10"
+  expect calls(table, "b") == "a 13/13, (root) 5/5 > a 18/15"
+  expect calls(table, "c") == "a 10/10 >"
   expect ranking(table, :by_total) == "a b c" and ranking(table, :by_self_weight) == "c a b"
   expect shown(tree.collapsed().label_table())[1] == "b (3, 8)"
 }
@@ -51,6 +71,8 @@ test "labels that call each other count once, and a collapse can lower their tot
 test "ties go by label, and a weightless label isn't an absent one" {
   table = parsed([("x", 2), ("b x", 2), ("a x", 2), ("x z", 0)]).label_table()
   expect shown(table) == ["a (0, 2)", "b (0, 2)", "x (6, 6)", "z (0, 0)"]
+  expect calls(table, "x") == "(root) 2/2, a 2/2, b 2/2 > z 0/0"
+  expect calls(table, "z") == "x 0/0 >"
   expect table.find("z")?.total() == 0 and table.find("q") is none
   expect ranking(table, each(:by_total, :by_self_weight)) == "x a b z"
 }
@@ -64,6 +86,8 @@ test "a tree with no labels has no rows" {
 test "the largest weight can recur" {
   table = parsed([("a b a b a", most)]).label_table()
   expect shown(table) == ["a ({most}, {most})", "b (0, {most})"]
+  expect calls(table, "a") == "(root) {most}/{most}, b {most}/0 > b {most}/0"
+  expect calls(table, "b") == "a {most}/{most} > a {most}/{most}"
 }
 
 pub fn check_table(paths: Model) {
@@ -81,7 +105,20 @@ pub fn check_table(paths: Model) {
       == expected
   }
 
-  for row in table.rows() { expect table.find(row.label())?.label() == row.label() }
+  for row in table.rows() {
+    expect table.find(row.label())?.label() == row.label()
+    expect links(row)
+      == (model.expected_callers(paths, row.label()), model.expected_callees(paths, row.label()))
+  }
+}
+
+fn links(row: LabelRow<Int>) -> (List<Link>, List<Link>) {
+  (
+    row.callers()
+      .map(caller => Link { label: caller.label, total: caller.total, share: caller.share }),
+    row.callees()
+      .map(callee => Link { label: callee.label, total: callee.total, share: callee.share }),
+  )
 }
 
 test "a table agrees with the model" (samples: List<Sample>) { check_table(model_of(samples)) }
@@ -94,4 +131,18 @@ test "the rows hold all the weight, and a total is what a focus keeps" (
   table = tree.label_table()
   expect table.root_self_weight + table.rows().sum(row => row.self_weight()) == tree.total()
   expect table.find(label)?.total() == tree.focused(label).tree.find([label])?.total()
+}
+
+test "the shares split a row's total, and a call's total is the same from either end" (
+  samples: List<Sample>,
+) {
+  table = tree_of(samples).label_table()
+  for row in table.rows() {
+    expect row.callers().sum(caller => caller.share) == row.total()
+    expect row.self_weight() + row.callees().sum(callee => callee.share) == row.total()
+    for callee in row.callees() {
+      callers = (try table.find(callee.label)).callers()
+      expect callers.first_where(caller => caller.label == row.label())?.total == callee.total
+    }
+  }
 }

@@ -129,6 +129,40 @@ pub fn expected_label_rows(model: Model) -> List<(Int, Int, Int)> {
   })
 }
 
+// A caller or a callee. The label is none for the root.
+pub data Link { label: Int?, total: Int, share: Int }
+
+pub fn expected_callers(model: Model, label: Int) -> List<Link> {
+  expected_links(model, path => {
+    before = occurrences(path, label).map(at => path[..at].last())
+    (before, before.first_items(1).map(caller => caller))
+  })
+}
+
+pub fn expected_callees(model: Model, label: Int) -> List<Link> {
+  expected_links(model, path => {
+    after = occurrences(path, label).map(at => path.get(at + 1))
+    (after.filter(next => next is not none), after.last_items(1).filter(next => next is not none))
+  })
+}
+
+fn occurrences(path: [Int], label: Int) -> List<Int> {
+  List<Int>.filled_by(path.size, at => at).filter(at => path[at] == label)
+}
+
+// `neighbors` returns all of a label's neighbors on a path, and the one, if any, that gets its
+// share.
+fn expected_links(model: Model, neighbors: fn([Int]) -> (List<Int?>, List<Int?>)) -> List<Link> {
+  found = model.map(((path, weight)) => (neighbors(path), weight))
+  links = Set.of(found.flat_map((((all, _), _)) => all)).keys().map(label => Link {
+    label,
+    total: found.sum((((all, _), weight)) => if all.has(label) { weight } else { 0 }),
+    share: found.sum((((_, chosen), weight)) => if chosen.has(label) { weight } else { 0 }),
+  })
+
+  links.sorted_by(link => (-link.total, link.label is not none, link.label else 0))
+}
+
 fn labels_in(model: Model) -> List<Int> {
   Set.of(model.flat_map(((path, _)) => path)).keys().sorted()
 }
