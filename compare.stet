@@ -1,18 +1,18 @@
-// Compares two trees, path by path.
+// Compares two trees path by path, or their tables label by label.
 
 part of calltree
 
 pub data Weights { self_weight: Weight, total: Weight }
 
-// One path's weights in two trees. A side is none if that tree doesn't have the path.
+// One path's or label's weights in two trees. A side is none if that tree doesn't have it.
 pub data Change { before: Weights?, after: Weights? }
 
-// Returns how much the self weight grew. A missing path weighs nothing.
+// Returns how much the self weight grew. A missing side weighs nothing.
 pub fn Change.self_change(self) -> Int {
   (@after?.self_weight else 0) - (@before?.self_weight else 0)
 }
 
-// Returns how much the total grew. A missing path weighs nothing.
+// Returns how much the total grew. A missing side weighs nothing.
 pub fn Change.total_change(self) -> Int { (@after?.total else 0) - (@before?.total else 0) }
 
 // Lists each path of either tree once, changed or not, in dictionary order. The root comes first.
@@ -92,4 +92,16 @@ spec fn Tree.is_shown_by(self, paths: [List<L>], side: [Weights?], end: Int) -> 
 
 fn Tree.weights(self, at: Size) -> Weights {
   Weights { self_weight: @self_weights[at], total: @totals[at] }
+}
+
+// Lists each label of either table once, changed or not, in order.
+pub fn LabelTable.compare(self, after: LabelTable<L>) -> List<(L, Change)> {
+  var labels = @labels + after.labels.filter(label => @find(label) is none)
+  labels.sort()
+  labels.map(label => (label, Change { before: @weights(label), after: after.weights(label) }))
+}
+
+fn LabelTable.weights(self, label: L) -> Weights? {
+  row = try @find(label)
+  Weights { self_weight: row.self_weight(), total: row.total() }
 }

@@ -1,4 +1,4 @@
-import calltree { LabelRow, LabelTable, RowOrder, Tree, Weight }
+import calltree { Change, LabelRow, LabelTable, RowOrder, Tree, Weight, Weights }
 import ./model { Label, Link, Model, Sample, expected_label_rows, model_of, tree_of, weight_at }
 
 const most = Int.max_value()
@@ -81,6 +81,7 @@ test "a tree with no labels has no rows" {
   table = parsed([("", 7)]).label_table()
   expect table.rows(each(RowOrder.all)).is_empty() and table.root_self_weight == 7
   expect table.find("") is none
+  expect table.compare(table).is_empty()
 }
 
 test "the largest weight can recur" {
@@ -88,6 +89,29 @@ test "the largest weight can recur" {
   expect shown(table) == ["a ({most}, {most})", "b (0, {most})"]
   expect calls(table, "a") == "(root) {most}/{most}, b {most}/0 > b {most}/0"
   expect calls(table, "b") == "a {most}/{most} > a {most}/{most}"
+}
+
+fn weights(self_weight: Weight, total: Weight) -> Weights { Weights { self_weight, total } }
+
+test "a comparison by label follows work that moved" {
+  before = parsed([("main old work", 10), ("idle", 0)]).label_table()
+  after = parsed([("main new work", 12), ("main new", 1)]).label_table()
+  changes = before.compare(after)
+  expect changes == [
+    ("idle", Change { before: weights(0, 0), after: none }),
+    ("main", Change { before: weights(0, 10), after: weights(0, 13) }),
+    ("new", Change { before: none, after: weights(1, 13) }),
+    ("old", Change { before: weights(0, 10), after: none }),
+    ("work", Change { before: weights(10, 10), after: weights(12, 12) }),
+  ]
+  expect changes.map(((_, change)) => (change.self_change(), change.total_change()))
+    == [(0, 0), (0, 3), (1, 13), (0, -10), (2, 2)]
+}
+
+test "the heaviest tables can be compared" {
+  changes = parsed([("a a", most)]).label_table().compare(parsed([("b b", most)]).label_table())
+  expect changes.map(((_, change)) => (change.self_change(), change.total_change()))
+    == [(-most, -most), (most, most)]
 }
 
 pub fn check_table(paths: Model) {
@@ -145,4 +169,9 @@ test "the shares split a row's total, and a call's total is the same from either
       expect callers.first_where(caller => caller.label == row.label())?.total == callee.total
     }
   }
+}
+
+test "each label of either table is compared once" (a: List<Sample>, b: List<Sample>) {
+  expect tree_of(a).label_table().compare(tree_of(b).label_table())
+    == model.expected_label_changes(model_of(a), model_of(b))
 }

@@ -129,6 +129,20 @@ pub fn expected_label_rows(model: Model) -> List<(Int, Int, Int)> {
   })
 }
 
+pub fn expected_label_changes(before: Model, after: Model) -> List<(Int, Change)> {
+  labels_in(before + after).map(label => {
+    (label, Change { before: label_weights(before, label), after: label_weights(after, label) })
+  })
+}
+
+fn label_weights(model: Model, label: Int) -> Weights? {
+  if not model.any(((path, _)) => path.has(label)) { return none }
+  Weights {
+    self_weight: weight_where(model, path => path.last() == label),
+    total: weight_where(model, path => path.has(label)),
+  }
+}
+
 // A caller or a callee. The label is none for the root.
 pub data Link { label: Int?, total: Int, share: Int }
 

@@ -120,6 +120,8 @@ test "a comparison agrees with the model" (seed: u64) {
   after = paths.filter(_ => rng.chance(0.7))
   expect Tree<Int>.of_paths(before).compare(Tree<Int>.of_paths(after))
     == model.expected_changes(before, after)
+  expect Tree<Int>.of_paths(before).label_table().compare(Tree<Int>.of_paths(after).label_table())
+    == model.expected_label_changes(before, after)
 }
 
 test "a table by label agrees with the model" (seed: u64) {
