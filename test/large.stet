@@ -1,7 +1,7 @@
 // Times each operation on large trees of awkward shapes, and checks that no weight is lost and
 // that siblings are in order.
 
-import calltree { Builder, Order, Recorder, Tree }
+import calltree { Builder, LabelRow, Order, Recorder, Tree }
 import random
 
 const node_count = 1_000_000
@@ -70,10 +70,16 @@ fn check_order<L: Key + Ordered + Copy + Owned>(tree: Tree<L>, order: Order) {
   if count != tree.size() { panic("the walk missed a node") }
 }
 
+fn shares_add_up<L: Key + Ordered + Copy + Owned>(row: LabelRow<L>) -> Bool {
+  row.callers().sum(caller => caller.share) == row.total()
+    and row.self_weight() + row.callees().sum(callee => callee.share) == row.total()
+}
+
 fn exercise<L: Key + Ordered + Copy + Owned>(tree: Tree<L>) {
   label = tree.root().children()[0].label() else panic("only the root has no label")
   focus = timed("focused", () => tree.focused(label))
   inverted = timed("inverted", () => tree.inverted())
+  table = timed("label_table", () => tree.label_table())
   totals = [
     focus.tree.total() + focus.left_out.total(),
     timed("merged", () => tree.merged(tree)).total() - tree.total(),
@@ -91,7 +97,13 @@ fn exercise<L: Key + Ordered + Copy + Owned>(tree: Tree<L>) {
       focus.tree.compare_each(tree, (_, change) => { sum += change.self_change() })
       sum
     }),
+    table.root_self_weight + table.rows().sum(row => row.self_weight()),
+    (table.find(label)?.total() else panic("a label has no row")) + focus.left_out.total(),
   ]
+
+  if not timed("callers, callees", () => table.rows(:by_total).all(shares_add_up)) {
+    panic("a row's shares don't add up")
+  }
 
   if totals.any(total => total != tree.total()) { panic("the grand total changed") }
   for order in Order.all { check_order(tree, order) }

@@ -1,7 +1,7 @@
 // The proofs are for Int and Text labels. These tests spell the model's four labels in other types,
 // in the same order, and expect every operation to give what it does for Ints.
 
-import calltree { Order, Tree }
+import calltree { LabelTable, Order, RowOrder, Tree }
 import ./model { Label, Row, Sample, model_of, tree_of, walked_rows }
 
 data Frame { file: Text, line: Int }
@@ -53,7 +53,43 @@ fn outcomes<L: Key + Ordered + Copy + Owned>(
     total: change.total_change(),
   })
 
-  trees.flat_map(made => Order.all.map(order => numbered_rows(names, made, order))) + [changes]
+  trees.flat_map(made => Order.all.map(order => numbered_rows(names, made, order)))
+    + [changes, table_rows(names, tree.label_table(), other.label_table())]
+}
+
+// Flattens all that a table says into Rows. A caller's or a callee's has its share and its total.
+fn table_rows<L: Key + Ordered + Copy + Owned>(
+  names: [L],
+  table: LabelTable<L>,
+  other: LabelTable<L>,
+) -> List<Row> {
+  var rows = List<Row>()
+  for row in RowOrder.all.flat_map(order => table.rows(order)) {
+    rows.push(labeled_row(names, row.label(), row.self_weight(), row.total()))
+    for caller in row.callers() {
+      rows.push(labeled_row(names, caller.label, caller.share, caller.total))
+    }
+
+    for callee in row.callees() {
+      rows.push(labeled_row(names, callee.label, callee.share, callee.total))
+    }
+  }
+
+  for (label, change) in table.compare(other) {
+    rows.push(labeled_row(names, label, change.self_change(), change.total_change()))
+  }
+
+  rows
+}
+
+fn labeled_row<L: Equal>(names: [L], label: read L?, self_weight: Int, total: Int) -> Row {
+  path = if label is some(name) {
+    [names.find(name) else panic("the table made up a label")]
+  } else {
+    List<Int>()
+  }
+
+  Row { path, self_weight, total }
 }
 
 fn spelled<L: Key + Ordered + Copy + Owned>(names: [L], samples: [Sample]) -> Tree<L> {
