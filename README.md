@@ -62,6 +62,76 @@ label, for the empty path.
 | `weighted_paths()` | Returns pairs that would rebuild the tree, as for saving it or drawing a flame graph. |
 | `compare(after)`, `compare_each(after, visit)` | Give each path of either tree with its `Change`, which has `before`, `after`, `self_change()` and `total_change()`. |
 
+## A table by label
+`tree.label_table()` shows which labels cost most, what leads to them, and which have grown. It has
+one row for each label in the tree, even one with no weight. A row's self weight is that of the
+paths that end in its label. Its total is that of the paths that have the label, and each path
+counts once, however often the label recurs.
+
+**Make the table before you prune or collapse.** Pruning, and collapsing loops, can lower a label's
+total. In a real trace, `collapsed()` took one function from 586 ms to 65 ms. The table already
+allows for recursion.
+
+```stet
+import local/calltree { Tree }
+
+fn main() {
+  tree = Tree<Text>.of_paths([(["eval"], 5), (["eval", "apply", "eval", "alloc"], 10)])
+  table = tree.label_table()
+  for row in table.rows(:by_total) {
+    Console.print("{row.label()}: {row.total()}, self {row.self_weight()}")
+    for caller in row.callers() {
+      Console.print("  from {caller.label else "the root"}: {caller.total}, share {caller.share}")
+    }
+
+    for callee in row.callees() {
+      Console.print("  to {callee.label}: {callee.total}, share {callee.share}")
+    }
+  }
+
+  later = Tree<Text>.of_paths([(["eval"], 5), (["eval", "alloc"], 12)])
+  for (label, change) in table.compare(later.label_table()) {
+    Console.print("{label} changed by {change.total_change()}")
+  }
+}
+```
+```text
+eval: 15, self 5
+  from the root: 15, share 15
+  from apply: 10, share 0
+  to alloc: 10, share 10
+  to apply: 10, share 0
+alloc: 10, self 10
+  from eval: 10, share 10
+apply: 10, self 0
+  from eval: 10, share 10
+  to eval: 10, share 10
+alloc changed by 2
+apply changed by -10
+eval changed by 2
+```
+
+| Call | What it does |
+|-|-|
+| `LabelTable`: `rows(order)` | Lists the rows `:by_label`, which is the default, or largest first `:by_total` or `:by_self_weight`, with ties by label. |
+| `find(label)` | Returns the label's row, or none if no path has it. |
+| `root_self_weight` | Is the self weight of the root, which has no row. |
+| `compare(after)` | Gives each label of either table with its `Change`, changed or not, in label order. A side is none if that table lacks the label. |
+| `LabelRow`: `label()`, `self_weight()`, `total()` | Return the row's label and weights. |
+| `callers()`, `callees()` | List each label that comes straight before, or straight after, the row's on some path. They go by largest total, and ties put the root first and then go by label. |
+
+A `Caller` or a `Callee` has three fields.
+- `label` may be the row's own. A caller's is none for the root, which calls each top-level label.
+- `total` is the weight of the paths on which that caller leads straight to that callee, each path
+  once. It's the same from either end. Where a label recurs, one path can be in several of these.
+- `share` splits the row's total with no overlap. Each path gives its self weight to the caller
+  before the label's first occurrence, and to the callee after its last, if there is one. So a row's
+  total is the sum of its callers' shares, and is also its self weight plus its callees' shares.
+
+A table can outlive its tree, but rows, callers and callees borrow their table. Making a table and
+reading all of it takes time and memory roughly in proportion to the number of nodes, whatever the
+depth or the number of labels. A million nodes take about a second.
+
 ## Making one tree from another
 | Call | What it does |
 |-|-|
