@@ -8,9 +8,9 @@ pub module
 must terminate
 
 part builder, calls, compare, label_table, recorder, reshape, tally, walk
-part proofs/pruning, proofs/reshaping, proofs/weights
+part proofs/calling, proofs/pruning, proofs/reshaping, proofs/tallying, proofs/weights
 
-import ./internal/ancestors
+import ./internal/ancestors { is_key }
 import ./internal/loops
 import ./internal/paths { PathTable, Shape, root }
 

@@ -12,35 +12,73 @@ pub type LabelTable<L: Key + Ordered + Copy + Owned> {
   // For each row, the positions of the calls to its label, and of those from it.
   calls_to: List<List<Size>>,
   calls_from: List<List<Size>>,
+  tree: ProofOnly<Tree<L>>,  // What it was made from.
 }
+  claim @labels == @tree.shape.all_labels()
+    and @self_weights.size == @labels.size
+    and @totals.size == @labels.size
+  claim every row, label in @labels {
+    @self_weights[row] == @tree.weight_of_set(@tree.paths_ending_in(label))
+      and @totals[row] == @tree.weight_of_set(@tree.paths_with(label))
+  }
+  claim @root_self_weight == @tree.self_weights[root]
+    and @root_self_weight + @self_weights.sum() == @tree.total()
+  claim @tree.has_calls(@calls)
+  claim are_positions(@calls_to, @calls.map(weighed => some(weighed.call.callee)), @labels.size)
+  claim are_positions(@calls_from, @calls.map(weighed => weighed.call.caller), @labels.size)
+
+// These are the paths in a label's self weight, and in its total.
+spec fn Tree.paths_ending_in(self, label: L) -> List<Bool> {
+  @paths_where(path => path.last() == label)
+}
+
+spec fn Tree.paths_with(self, label: L) -> List<Bool> { @paths_where(path => path.has(label)) }
 
 // Pruning, and collapsing loops, can lower a label's total, so make the table before either.
 pub fn Tree.label_table(self) -> LabelTable<L> {
+  claim identical(result.tree, self)
+
   labels = @shape.all_labels()
   rows = @row_numbers()
-  calls = @weighed_calls()
+  spec sets = labels.map(label => @paths_with(label))
+  prove every row, set in sets { @is_set_under(rows, row, set) } by {
+    paths_with_label(self, rows, row)
+  }
+
+  prove every row, label in labels {
+    rows.map(found => is_key(found, row)) == @paths_ending_in(label)
+  }
+
+  calls = @weighed_calls(rows)
   calls_to = positions_by(calls.map(weighed => some(weighed.call.callee)), labels.size)
   calls_from = positions_by(calls.map(weighed => weighed.call.caller), labels.size)
   LabelTable {
     labels,
     self_weights: @self_weights_by(rows, labels.size),
-    totals: @totals_by(rows, labels.size),
+    totals: @totals_by(rows, labels.size, proof_only(sets)),
     root_self_weight: @self_weights[root],
     calls,
     calls_to,
     calls_from,
+    tree: proof_only(self),
   }
 }
 
 // Returns the row of each node's label, or none for the root.
 fn Tree.row_numbers(self) -> List<Size?> {
+  claim @are_rows(result)
+
   List<Size?>.filled_by(@size(), at => if at == root { none } else { @shape.label_number(at) })
 }
 
 // For each key below `count`, lists where it is among `keys`.
 fn positions_by(keys: [Size?], count: Size) -> List<List<Size>> {
+  claim are_positions(result, keys, count)
+
   var positions = List<List<Size>>.filled(count, [])
   for at in 0..keys.size {
+    invariant are_positions(positions, keys[..at], count)
+
     if keys[at] is some(key) { positions[key].push(at) }
   }
 

@@ -113,6 +113,8 @@ fn call_everything<L: Key + Ordered + Copy + Owned>(inputs: Inputs<L>) {
   // Any caller's test picks some set of paths, so this one stands for them all.
   _ = tree.pruned_where(node => picked.has(node.path()))
 
+  _ = tree.label_table()
+
   var with_path = copy builder, with_tree = copy builder
   with_path.add(path, number) catch _ {}
   with_tree.add_tree(tree) catch _ {}
