@@ -179,8 +179,14 @@ These hold for trees of any width, depth and weight.
   in the order that was asked for.
 - **Comparing.** The table that a comparison reads has each path of either tree once, with its
   weights in each. Its self changes add up to the difference between the grand totals.
+- **A table's rows.** `rows` lists each of the tree's labels once, in the order that was asked for,
+  and `find` finds exactly those. A row's self weight is that of the paths that end in its label,
+  and its total is that of the paths that have it. The rows' self weights and the root's add up to
+  the grand total.
+- **Callers and callees.** A row lists exactly its callers and its callees, each once, with the
+  totals and shares and in the order that this page describes.
 - **No crashes.** No call panics, for any tree, builder, recorder, path or time, and any weight or
-  depth that isn't negative.
+  depth that isn't negative. That covers making, reading and comparing tables, which can't fail.
 
 The claims are beside the code, and those about several calls are in proved.stet.
 
@@ -199,8 +205,12 @@ The claims are beside the code, and those about several calls are in proved.stet
 - `weighted_paths`, `size`, `total_change` and the errors' texts.
 - That a pruning's survivors keep their totals, and that `pruned_where` only asks about the children
   of survivors.
+- That a row's shares add up to its total, and that its total is what a focus keeps.
+- What a comparison of two tables lists.
 - That a collapse never shows one label leading straight to another unless it did.
 
 The tests compare each operation with a plain list of paths (tests/model.tests), on small generated
 trees and on wide, bushy, deep and heavy ones (tests/shapes.tests). test/large.stet runs the
 operations on trees a million nodes wide and deep, and checks their totals and their order.
+test/large_tables.stet checks every number in the tables of three such trees, and times them. No
+time or memory is proved.

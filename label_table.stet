@@ -36,7 +36,12 @@ spec fn Tree.paths_with(self, label: L) -> List<Bool> { @paths_where(path => pat
 
 // Pruning, and collapsing loops, can lower a label's total, so make the table before either.
 pub fn Tree.label_table(self) -> LabelTable<L> {
-  claim identical(result.tree, self)
+  claim identical(result.tree, self) and result.root_self_weight == @root().self_weight()
+  claim every label: L {
+    result.labels.has(label) == any path in @shape.paths() { path.has(label) }
+  } by {
+    labels_of_paths(self, label)
+  }
 
   labels = @shape.all_labels()
   rows = @row_numbers()
@@ -89,19 +94,73 @@ fn positions_by(keys: [Size?], count: Size) -> List<List<Size>> {
 pub type RowOrder = by_label | by_total | by_self_weight
 
 pub fn LabelTable.rows(self, order: RowOrder = :by_label) -> List<LabelRow<L>> {
-  var rows = List.filled_by(@labels.size, at => LabelRow { table: self, at })
-  match order {
-    :by_label => {}
-    :by_total => rows.sort_by_int(row => -row.total())
-    :by_self_weight => rows.sort_by_int(row => -row.self_weight())
+  claim every row in result { identical(row.table, self) }
+  claim result.size == @labels.size and every label in @labels {
+    any row in result { row.label() == label }
+  }
+
+  claim @root_self_weight + result.sum(row => row.self_weight()) == @tree.total()
+  claim every at in 1..result.size {
+    (a, b) = (result[at - 1], result[at])
+    if order is :by_total and a.total() != b.total() {
+      a.total() > b.total()
+    } else if order is :by_self_weight and a.self_weight() != b.self_weight() {
+      a.self_weight() > b.self_weight()
+    } else {
+      a.label() < b.label()
+    }
+  }
+
+  numbers = match order {
+    :by_label => List<Size>.filled_by(@labels.size, at => at)
+    :by_total => largest_first(@totals)
+    :by_self_weight => largest_first(@self_weights)
+  }
+
+  proof sum_in_any_order(@self_weights, numbers)
+  @rows_at(numbers)
+}
+
+fn LabelTable.rows_at(self, numbers: [Size]) -> List<LabelRow<L>> {
+  from self
+  proved require is_permutation(numbers, range_list(0, @labels.size))
+  claim result.size == numbers.size == @labels.size
+  claim every at, row in result { identical(row.table, self) and row.at == numbers[at] }
+  claim result.sum(row => row.self_weight()) == @self_weights.sum()
+
+  proof sum_in_any_order(@self_weights, numbers)
+  var rows = List<LabelRow<L>>()
+  for done, at in numbers {
+    invariant rows.size == done
+      and every i, row in rows { identical(row.table, self) and row.at == numbers[i] }
+    invariant rows.sum(row => row.self_weight()) == sum_at(@self_weights, numbers[..done])
+
+    rows.push(LabelRow { table: self, at })
   }
 
   rows
 }
 
+// Returns the weights' positions. Those that tie stay in order.
+fn largest_first(weights: [Weight]) -> List<Size> {
+  claim is_permutation(result, range_list(0, weights.size))
+  claim every at in result { at < weights.size }
+  claim every at in 1..result.size {
+    (a, b) = (result[at - 1], result[at])
+    if weights[a] == weights[b] { a < b } else { weights[a] > weights[b] }
+  }
+
+  var positions = List<Size>.filled_by(weights.size, at => at)
+  prove positions == range_list(0, weights.size)
+  positions.sort_by_int(at => -weights[at])
+  positions
+}
+
 // Returns none if no path has the label. One that only has no weight still has a row.
 pub fn LabelTable.find(self, label: L) -> LabelRow<L>? {
   from self
+  claim (result is not none) == @labels.has(label)
+  claim if result is some(row) { row.label() == label and identical(row.table, self) }
 
   at = @labels.partition_point(other => other < label)
   if at < @labels.size and @labels[at] == label { LabelRow { table: self, at } } else { none }
@@ -109,14 +168,23 @@ pub fn LabelTable.find(self, label: L) -> LabelRow<L>? {
 
 // One label of a table. It borrows the table, and is cheap to copy.
 pub type LabelRow<L: Key + Ordered + Copy + Owned> { table: read LabelTable<L>, at: Size }
+  claim @at < @table.labels.size
 
 pub fn LabelRow.label(self) -> read L { @table.labels[@at] }
 
 // Returns the weight of the paths that end in the label.
-pub fn LabelRow.self_weight(self) -> Weight { @table.self_weights[@at] }
+pub fn LabelRow.self_weight(self) -> Weight {
+  claim result == @table.tree.weight_of_set(@table.tree.paths_ending_in(@label()))
+
+  @table.self_weights[@at]
+}
 
 // Returns the weight of the paths that have the label. Each counts once, even if the label recurs.
-pub fn LabelRow.total(self) -> Weight { @table.totals[@at] }
+pub fn LabelRow.total(self) -> Weight {
+  claim result == @table.tree.weight_of_set(@table.tree.paths_with(@label()))
+
+  @table.totals[@at]
+}
 
 // What comes straight before a row's label on some path. It borrows the table.
 pub data Caller<L: Key + Ordered + Copy + Owned> {
@@ -139,8 +207,35 @@ pub data Callee<L: Key + Ordered + Copy + Owned> {
 // Lists each caller once, by largest total. Ties put the root first, and then go by label. The
 // shares add up to the row's total.
 pub fn LabelRow.callers(self) -> List<Caller<L>> {
-  var calls = @table.calls_to[@at].map(at => @table.calls[at])
-  calls.sort_by(weighed => (-weighed.total, weighed.call.caller else -1))
+  spec tree = @table.tree
+  claim every caller: L? {
+    (any entry in result { entry.label == caller })
+      == tree.paths_with_call(caller, @label()).has(true)
+  }
+
+  claim result.all_distinct(entry => entry.label)
+  claim every entry in result {
+    entry.total == tree.weight_of_set(tree.paths_with_call(entry.label, @label()))
+      and entry.share == tree.weight_of_set(tree.paths_entering(entry.label, @label()))
+  }
+
+  claim every at in 1..result.size {
+    (a, b) = (result[at - 1], result[at])
+    if a.total != b.total {
+      a.total > b.total
+    } else {
+      b.label is some(later) and if a.label is some(earlier) { earlier < later }
+    }
+  }
+
+  calls = @calls_to()
+  prove every caller: L? {
+    tree.paths_with_call(caller, @label()).has(true)
+      == any weighed in calls { tree.label_in(weighed.call.caller) == caller }
+  } by {
+    calls_of_paths(tree, @table.calls, caller, @label())
+  }
+
   calls.map(weighed => Caller<L> {
     label: if weighed.call.caller is some(row) { @table.labels[row] } else { none },
     total: weighed.total,
@@ -151,11 +246,69 @@ pub fn LabelRow.callers(self) -> List<Caller<L>> {
 // Lists each callee once, by largest total, with ties by label. The shares and the row's self
 // weight add up to its total.
 pub fn LabelRow.callees(self) -> List<Callee<L>> {
-  var calls = @table.calls_from[@at].map(at => @table.calls[at])
-  calls.sort_by(weighed => (-weighed.total, weighed.call.callee))
+  spec tree = @table.tree
+  claim every callee: L {
+    (any entry in result { entry.label == callee })
+      == tree.paths_with_call(@label(), callee).has(true)
+  }
+
+  claim result.all_distinct(entry => entry.label)
+  claim every entry in result {
+    entry.total == tree.weight_of_set(tree.paths_with_call(@label(), entry.label))
+      and entry.share == tree.weight_of_set(tree.paths_leaving(@label(), entry.label))
+  }
+
+  claim every at in 1..result.size {
+    (a, b) = (result[at - 1], result[at])
+    if a.total != b.total { a.total > b.total } else { a.label < b.label }
+  }
+
+  calls = @calls_from()
+  prove every callee: L {
+    tree.paths_with_call(@label(), callee).has(true)
+      == any weighed in calls { @table.labels[weighed.call.callee] == callee }
+  } by {
+    calls_of_paths(tree, @table.calls, @label(), callee)
+  }
+
   calls.map(weighed => Callee<L> {
     label: @table.labels[weighed.call.callee],
     total: weighed.total,
     share: weighed.callee_share,
   })
+}
+
+// These return the calls that `callers` and `callees` show, in order.
+fn LabelRow.calls_to(self) -> List<WeighedCall> {
+  claim every weighed in result { @table.calls.has(weighed) and weighed.call.callee == @at }
+  claim every weighed in @table.calls {
+    if weighed.call.callee == @at { result.has(weighed) }
+  }
+
+  claim result.all_distinct(weighed => weighed.call)
+  claim every at in 1..result.size {
+    (a, b) = (result[at - 1], result[at])
+    a.total > b.total or (a.total == b.total and (a.call.caller else -1) <= (b.call.caller else -1))
+  }
+
+  var calls = @table.calls_to[@at].map(at => @table.calls[at])
+  calls.sort_by(weighed => (-weighed.total, weighed.call.caller else -1))
+  calls
+}
+
+fn LabelRow.calls_from(self) -> List<WeighedCall> {
+  claim every weighed in result { @table.calls.has(weighed) and weighed.call.caller == @at }
+  claim every weighed in @table.calls {
+    if weighed.call.caller == @at { result.has(weighed) }
+  }
+
+  claim result.all_distinct(weighed => weighed.call)
+  claim every at in 1..result.size {
+    (a, b) = (result[at - 1], result[at])
+    a.total > b.total or (a.total == b.total and a.call.callee <= b.call.callee)
+  }
+
+  var calls = @table.calls_from[@at].map(at => @table.calls[at])
+  calls.sort_by(weighed => (-weighed.total, weighed.call.callee))
+  calls
 }

@@ -1,7 +1,7 @@
 // The rules that are about several calls. This file is only here for its proofs, and has no
 // `pub module` line, so the package's users can't import it.
 
-import ./calltree { Builder, Order, Recorder, TooHeavy, Tree, Weight }
+import ./calltree { Builder, Order, Recorder, RowOrder, TooHeavy, Tree, Weight }
 
 type Paths<L> = List<(List<L>, Weight)>
 
@@ -81,6 +81,7 @@ pub data Inputs<L: Key + Ordered + Copy + Owned> {
   number: Weight,
   time: Int,
   order: Order,
+  row_order: RowOrder,
 }
 
 // Generic code is only proved for the types and closures that it's given. So these make every
@@ -92,7 +93,7 @@ pub fn for_texts(inputs: Inputs<Text>) { call_everything(inputs) }
 fn call_everything<L: Key + Ordered + Copy + Owned>(inputs: Inputs<L>) {
   claim never panics
 
-  Inputs { tree, other, builder, recorder, paths, picked, path, label, number, time, order } =
+  Inputs { tree, other, builder, recorder, paths, picked, path, label, number, time, order, .. } =
     inputs
   _ = Tree<L>.of_paths(paths) catch _ {}
   _ = tree.merged(other) catch _ {}
@@ -113,7 +114,13 @@ fn call_everything<L: Key + Ordered + Copy + Owned>(inputs: Inputs<L>) {
   // Any caller's test picks some set of paths, so this one stands for them all.
   _ = tree.pruned_where(node => picked.has(node.path()))
 
-  _ = tree.label_table()
+  table = tree.label_table()
+  _ = table.find(label)
+  _ = table.compare(other.label_table())
+    .map(((_, change)) => (change.self_change(), change.total_change()))
+  for row in table.rows(inputs.row_order) {
+    _ = (row.label(), row.self_weight(), row.total(), row.callers(), row.callees())
+  }
 
   var with_path = copy builder, with_tree = copy builder
   with_path.add(path, number) catch _ {}

@@ -153,3 +153,64 @@ spec fn are_positions(positions: [List<Size>], keys: [Size?], count: Int) -> Boo
       }
   }
 }
+
+proof fn labels_of_paths<L: Key + Ordered + Copy + Owned>(tree: Tree<L>, label: L) {
+  claim tree.shape.all_labels().has(label) == any path in tree.shape.paths() { path.has(label) }
+
+  prove every at in 1..tree.size() { tree.path(at).has(tree.shape.label_of(at)) }
+  prove every at in 0..tree.size() {
+    if tree.path(at).has(label) { tree.shape.all_labels().has(label) }
+  }
+}
+
+spec fn Tree.lists_call(self, calls: [WeighedCall], caller: L?, callee: L) -> Bool {
+  any weighed in calls {
+    @label_in(weighed.call.caller) == caller and @label_in(weighed.call.callee) == callee
+  }
+}
+
+proof fn calls_of_paths<L: Key + Ordered + Copy + Owned>(
+  tree: Tree<L>,
+  calls: [WeighedCall],
+  caller: L?,
+  callee: L,
+) {
+  require tree.has_calls(calls)
+  claim tree.paths_with_call(caller, callee).has(true) == tree.lists_call(calls, caller, callee)
+
+  set = tree.paths_with_call(caller, callee)
+  prove every weighed in calls {
+    every at in 1..tree.size() {
+      if tree.is_call_to(at, weighed.call) {
+        set[at]
+          == (set[tree.shape.parent_of(at)]
+            or (tree.label_in(weighed.call.caller) == caller
+              and tree.label_in(weighed.call.callee) == callee))
+      }
+    }
+  } by {
+    above = tree.path(tree.shape.parent_of(at))
+    prove tree.path(at) == above + [tree.shape.label_of(at)]
+    prove above.last() == tree.label_in(weighed.call.caller)
+    calls_of_longer(above, tree.shape.label_of(at), caller, callee)
+  }
+
+  if not tree.lists_call(calls, caller, callee) {
+    prove not set[root]
+    prove every at in 1..tree.size() { set[at] == set[tree.shape.parent_of(at)] }
+    prove every at in 0..tree.size() { not set[at] }
+  }
+}
+
+spec fn sum_at(weights: [Int], positions: [Int]) -> Int {
+  positions.sum(at => weights.get(at) else 0)
+}
+
+proof fn sum_in_any_order(weights: [Int], positions: [Int]) {
+  require is_permutation(positions, range_list(0, weights.size))
+  claim every at in positions { 0 <= at < weights.size }
+  claim positions.size == weights.size and every at in 0..weights.size { positions.has(at) }
+  claim sum_at(weights, positions) == weights.sum()
+
+  permutation_sum(positions, range_list(0, weights.size), at => weights.get(at) else 0)
+}
