@@ -184,7 +184,8 @@ These hold for trees of any width, depth and weight.
   and its total is that of the paths that have it. The rows' self weights and the root's add up to
   the grand total.
 - **Callers and callees.** A row lists exactly its callers and its callees, each once, with the
-  totals and shares and in the order that this page describes.
+  totals and shares and in the order that this page describes. Its total is the sum of its callers'
+  shares, and is also its self weight plus its callees' shares.
 - **No crashes.** No call panics, for any tree, builder, recorder, path or time, and any weight or
   depth that isn't negative. That covers making, reading and comparing tables, which can't fail.
 
@@ -205,7 +206,7 @@ The claims are beside the code, and those about several calls are in proved.stet
 - `weighted_paths`, `size`, `total_change` and the errors' texts.
 - That a pruning's survivors keep their totals, and that `pruned_where` only asks about the children
   of survivors.
-- That a row's shares add up to its total, and that its total is what a focus keeps.
+- That a row's total is what a focus keeps.
 - What a comparison of two tables lists.
 - That a collapse never shows one label leading straight to another unless it did.
 

@@ -8,7 +8,8 @@ pub module
 must terminate
 
 part builder, calls, compare, label_table, recorder, reshape, tally, walk
-part proofs/calling, proofs/pruning, proofs/reshaping, proofs/tallying, proofs/weights
+part proofs/calling, proofs/pruning, proofs/reshaping, proofs/shares
+part proofs/tallying, proofs/weights
 
 import ./internal/ancestors { is_key }
 import ./internal/loops

@@ -228,6 +228,8 @@ pub fn LabelRow.callers(self) -> List<Caller<L>> {
     }
   }
 
+  claim result.sum(entry => entry.share) == @total()
+
   calls = @calls_to()
   prove every caller: L? {
     tree.paths_with_call(caller, @label()).has(true)
@@ -236,6 +238,7 @@ pub fn LabelRow.callers(self) -> List<Caller<L>> {
     calls_of_paths(tree, @table.calls, caller, @label())
   }
 
+  proof callers_split_total(tree, @table.calls, calls, @at)
   calls.map(weighed => Caller<L> {
     label: if weighed.call.caller is some(row) { @table.labels[row] } else { none },
     total: weighed.total,
@@ -263,6 +266,8 @@ pub fn LabelRow.callees(self) -> List<Callee<L>> {
     if a.total != b.total { a.total > b.total } else { a.label < b.label }
   }
 
+  claim @self_weight() + result.sum(entry => entry.share) == @total()
+
   calls = @calls_from()
   prove every callee: L {
     tree.paths_with_call(@label(), callee).has(true)
@@ -271,6 +276,7 @@ pub fn LabelRow.callees(self) -> List<Callee<L>> {
     calls_of_paths(tree, @table.calls, @label(), callee)
   }
 
+  proof callees_split_total(tree, @table.calls, calls, @at)
   calls.map(weighed => Callee<L> {
     label: @table.labels[weighed.call.callee],
     total: weighed.total,
