@@ -177,15 +177,17 @@ These hold for trees of any width, depth and weight.
   of the spans that were open. `tree` and `tree_at` give just those paths and weights.
 - **Walking.** The list of nodes that a walk follows has each node once, depth first, with siblings
   in the order that was asked for.
-- **Comparing.** The table that a comparison reads has each path of either tree once, with its
+- **Comparing trees.** The list that a comparison reads has each path of either tree once, with its
   weights in each. Its self changes add up to the difference between the grand totals.
 - **A table's rows.** `rows` lists each of the tree's labels once, in the order that was asked for,
   and `find` finds exactly those. A row's self weight is that of the paths that end in its label,
-  and its total is that of the paths that have it. The rows' self weights and the root's add up to
-  the grand total.
+  and its total is that of the paths that have it, which is what a focus on it keeps. The rows' self
+  weights and the root's add up to the grand total.
 - **Callers and callees.** A row lists exactly its callers and its callees, each once, with the
   totals and shares and in the order that this page describes. Its total is the sum of its callers'
   shares, and is also its self weight plus its callees' shares.
+- **Comparing tables.** It lists each label of either table once, in order, with its row's weights
+  in each, and none just where there's no row.
 - **No crashes.** No call panics, for any tree, builder, recorder, path or time, and any weight or
   depth that isn't negative. That covers making, reading and comparing tables, which can't fail.
 
@@ -206,8 +208,6 @@ The claims are beside the code, and those about several calls are in proved.stet
 - `weighted_paths`, `size`, `total_change` and the errors' texts.
 - That a pruning's survivors keep their totals, and that `pruned_where` only asks about the children
   of survivors.
-- That a row's total is what a focus keeps.
-- What a comparison of two tables lists.
 - That a collapse never shows one label leading straight to another unless it did.
 
 The tests compare each operation with a plain list of paths (tests/model.tests), on small generated

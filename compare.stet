@@ -96,12 +96,48 @@ fn Tree.weights(self, at: Size) -> Weights {
 
 // Lists each label of either table once, changed or not, in order.
 pub fn LabelTable.compare(self, after: LabelTable<L>) -> List<(L, Change)> {
-  var labels = @labels + after.labels.filter(label => @find(label) is none)
-  labels.sort()
+  claim every label: L {
+    (any pair in result { pair.0 == label }) == (@labels.has(label) or after.labels.has(label))
+  }
+
+  claim every at in 1..result.size { result[at - 1].0 < result[at].0 }
+  claim every pair in result {
+    @is_shown_by(pair.0, pair.1.before) and after.is_shown_by(pair.0, pair.1.after)
+  }
+
+  labels = @labels_of_both(after)
   labels.map(label => (label, Change { before: @weights(label), after: after.weights(label) }))
 }
 
+// One side of a comparison has the weights of the label's row, or none if there's no such row.
+spec fn LabelTable.is_shown_by(self, label: L, side: Weights?) -> Bool {
+  if side is some(shown) {
+    any row in 0..@labels.size {
+      @labels[row] == label
+        and shown.self_weight == @self_weights[row]
+        and shown.total == @totals[row]
+    }
+  } else {
+    not @labels.has(label)
+  }
+}
+
+fn LabelTable.labels_of_both(self, other: LabelTable<L>) -> List<L> {
+  claim every label: L {
+    result.has(label) == (@labels.has(label) or other.labels.has(label))
+  }
+
+  claim every at in 1..result.size { result[at - 1] < result[at] }
+
+  var labels = @labels + other.labels.filter(label => @find(label) is none)
+  prove labels.all_distinct(label => label)
+  labels.sort()
+  labels
+}
+
 fn LabelTable.weights(self, label: L) -> Weights? {
+  claim @is_shown_by(label, result)
+
   row = try @find(label)
   Weights { self_weight: row.self_weight(), total: row.total() }
 }

@@ -68,6 +68,15 @@ proof fn part_of_the_weight<L: Key + Ordered + Copy + Owned>(parts: [Paths<L>], 
     <= parts.flat_map(part => part).sum(pair => pair.1)
 }
 
+// A row's total is the weight that a focus on its label keeps, and a label with no row has none.
+pub fn total_is_what_focus_keeps<L: Key + Ordered + Copy + Owned>(tree: Tree<L>, label: L) -> Bool {
+  claim result
+
+  (table, focus) = (tree.label_table(), tree.focused(label))
+  proof calltree.total_of_focus(tree, label, focus.tree)
+  (table.find(label)?.total() else 0) == focus.tree.total()
+}
+
 // Any values that a caller could pass.
 pub data Inputs<L: Key + Ordered + Copy + Owned> {
   tree: Tree<L>,
@@ -86,8 +95,15 @@ pub data Inputs<L: Key + Ordered + Copy + Owned> {
 
 // Generic code is only proved for the types and closures that it's given. So these make every
 // public call, with Int labels and with Text ones.
-pub fn for_ints(inputs: Inputs<Int>) { call_everything(inputs) }
-pub fn for_texts(inputs: Inputs<Text>) { call_everything(inputs) }
+pub fn for_ints(inputs: Inputs<Int>) {
+  call_everything(inputs)
+  _ = total_is_what_focus_keeps(inputs.tree, inputs.label)
+}
+
+pub fn for_texts(inputs: Inputs<Text>) {
+  call_everything(inputs)
+  _ = total_is_what_focus_keeps(inputs.tree, inputs.label)
+}
 
 // Failures are caught, and edits are made to copies, so that no call narrows a later one's inputs.
 fn call_everything<L: Key + Ordered + Copy + Owned>(inputs: Inputs<L>) {

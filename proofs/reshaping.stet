@@ -85,6 +85,67 @@ spec fn is_outside_so_far<L: Key + Ordered + Copy + Owned>(
     }
 }
 
+// Each path that has the label gives its weight to exactly one node of a focus's tree.
+pub proof fn total_of_focus<L: Key + Ordered + Copy + Owned>(
+  tree: Tree<L>,
+  label: L,
+  kept: Tree<L>,
+) {
+  spec shortened = tree.shape.paths().map(path => from_first(label, path))
+
+  require every path: List<L> {
+    kept.has(path) == shortened.has(path)
+      and kept.weight_of(path)
+        == if path.size == 0 { 0 } else { weight_on(path, shortened, tree.self_weights) }
+  }
+
+  claim kept.total() == tree.weight_of_set(tree.paths_with(label))
+
+  prove every at, path in shortened {
+    kept.has(path) and tree.paths_with(label)[at] == (path.size > 0)
+  }
+
+  prove every node, path in kept.shape.paths() {
+    kept.self_weights[node]
+      == if path.size == 0 { 0 } else { weight_on(path, shortened, tree.self_weights) }
+  } by {
+    weight_of_node(kept, node)
+  }
+
+  moved_weights_add_up(
+    tree,
+    shortened,
+    kept.shape.paths(),
+    kept.self_weights,
+    tree.paths_with(label),
+  )
+}
+
+proof fn moved_weights_add_up<L: Key + Ordered + Copy + Owned>(
+  tree: Tree<L>,
+  moved: [List<L>],
+  targets: [List<L>],
+  weights: [Int],
+  whole: [Bool],
+) {
+  require moved.size == whole.size == tree.size(),
+    weights.size == targets.size,
+    targets.all_distinct(path => path)
+  require every at, path in moved { targets.has(path) and whole[at] == (path.size > 0) }
+  require every node, path in targets {
+    weights[node] == if path.size == 0 { 0 } else { weight_on(path, moved, tree.self_weights) }
+  }
+
+  claim weights.sum() == tree.weight_of_set(whole)
+
+  parts = targets.map(target => moved.map(path => target.size > 0 and path == target))
+  prove every at, path in moved {
+    targets.find(path) is some(node) and parts[node][at] == whole[at]
+  }
+
+  parts_add_up(tree, parts, weights, whole)
+}
+
 proof fn from_first_of_longer<L: Key + Ordered + Copy + Owned>(label: L, path: [L], last: L) {
   claim (path + [last]).has(label) == (path.has(label) or last == label)
   claim from_first(label, path + [last])
