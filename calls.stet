@@ -5,6 +5,7 @@ part of calltree
 // One label leading straight to another, by their rows. The caller is none if it's the root.
 data Call { caller: Size?, callee: Size }
 
+// A call's total is the same from either end, but it has a share at each.
 data WeighedCall {
   call: Call,
   total: Weight,

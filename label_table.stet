@@ -82,8 +82,6 @@ fn positions_by(keys: [Size?], count: Size) -> List<List<Size>> {
 
   var positions = List<List<Size>>.filled(count, [])
   for at in 0..keys.size {
-    invariant are_positions(positions, keys[..at], count)
-
     if keys[at] is some(key) { positions[key].push(at) }
   }
 

@@ -66,11 +66,6 @@ proof fn calls_of_longer<L: Key + Ordered + Copy + Owned>(
     == (is_first_call_to(path, caller, callee) or (is_call and not path.has(callee)))
   claim is_last_call_from(path + [last], caller, callee)
     == (last != caller and (is_last_call_from(path, caller, callee) or is_call))
-
-  prove is_call_at(path + [last], path.size, caller, callee) == is_call
-  prove every at in 0..path.size {
-    is_call_at(path + [last], at, caller, callee) == is_call_at(path, at, caller, callee)
-  }
 }
 
 // How a node's path differs from its parent's, for each of a call's three sets.
@@ -95,10 +90,7 @@ proof fn calls_of_child<L: Key + Ordered + Copy + Owned>(
   claim is_last_call_from(path, caller, callee)
     == (rows[at] != calls[number].caller and (is_last_call_from(above, caller, callee) or is_call))
 
-  prove path == above + [tree.shape.label_of(at)]
-  ends_in_row(tree, rows, calls[number].caller, at)
   ends_in_row(tree, rows, calls[number].caller, tree.shape.parent_of(at))
-  prove is_call == (above.last() == caller and tree.shape.label_of(at) == callee)
   calls_of_longer(above, tree.shape.label_of(at), caller, callee)
 }
 
@@ -197,7 +189,6 @@ proof fn calls_of_paths<L: Key + Ordered + Copy + Owned>(
 
   if not tree.lists_call(calls, caller, callee) {
     prove not set[root]
-    prove every at in 1..tree.size() { set[at] == set[tree.shape.parent_of(at)] }
     prove every at in 0..tree.size() { not set[at] }
   }
 }
@@ -211,6 +202,4 @@ proof fn sum_in_any_order(weights: [Int], positions: [Int]) {
   claim every at in positions { 0 <= at < weights.size }
   claim positions.size == weights.size and every at in 0..weights.size { positions.has(at) }
   claim sum_at(weights, positions) == weights.sum()
-
-  permutation_sum(positions, range_list(0, weights.size), at => weights.get(at) else 0)
 }

@@ -139,9 +139,6 @@ proof fn moved_weights_add_up<L: Key + Ordered + Copy + Owned>(
   claim weights.sum() == tree.weight_of_set(whole)
 
   parts = targets.map(target => moved.map(path => target.size > 0 and path == target))
-  prove every at, path in moved {
-    targets.find(path) is some(node) and parts[node][at] == whole[at]
-  }
 
   parts_add_up(tree, parts, weights, whole)
 }

@@ -79,11 +79,9 @@ proof fn one_last_callee<L: Key + Ordered + Copy + Owned>(path: [L], label: L) {
   if path.last() is some(last) {
     before = path[..path.size - 1]
     one_last_callee(before, label)
-    prove path == before + [last]
-    prove every callee: L {
-      is_last_call_from(path, label, callee) == (found == callee)
-        and if found == callee { has_call(path, label, callee) }
-    } by {
+
+    // One more label changes the last call just as it changes `last_callee_of`.
+    prove every callee: L { is_last_call_from(path, label, callee) == (found == callee) } by {
       calls_of_longer(before, last, label, callee)
     }
   }
@@ -148,7 +146,6 @@ proof fn entering_adds_up<L: Key + Ordered + Copy + Owned>(
     }
   } by {
     caller = first_caller(tree.path(at), label)
-    prove tree.paths_with_call(caller, label)[at]
     prove callers.find(caller) is some(number) and parts[number][at]
   }
 

@@ -62,11 +62,6 @@ proof fn ends_of_tally<L: Key + Ordered + Copy + Owned>(tree: Tree<L>, set: [Boo
   totals_of_picked(tree, set, tree.size())
 }
 
-proof fn picked_is_no_heavier(weights: [Weight], set: [Bool]) {
-  require set.size == weights.size
-  claim 0 <= sum_of_picked(weights, set, weights.size) <= weights.sum()
-}
-
 // A part of a tally is the whole tally of another set, in which each later node follows its parent.
 proof fn tally_fits<L: Key + Ordered + Copy + Owned>(tree: Tree<L>, set: [Bool], end: Int) {
   require set.size == tree.size(), not set[root], 1 <= end <= tree.size()
@@ -75,7 +70,6 @@ proof fn tally_fits<L: Key + Ordered + Copy + Owned>(tree: Tree<L>, set: [Bool],
   other = range_list(0, tree.size()).map(at => set[last_done(tree, at, end)])
   same_tally(tree, set, other, end, tree.size())
   ends_of_tally(tree, other)
-  picked_is_no_heavier(tree.self_weights, other)
 }
 
 // The nearest node, from this one up, that's before `end`.
@@ -102,7 +96,6 @@ proof fn same_tally<L: Key + Ordered + Copy + Owned>(
 
   if done > 1 {
     same_tally(tree, set, other, end, done - 1)
-    one_more_switch(tree, set, done - 1)
     one_more_switch(tree, other, done - 1)
   }
 }
