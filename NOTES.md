@@ -1,7 +1,10 @@
 # Notes
 
 ## Open questions about the spec
-None.
+- **Is this how scaling should round where the nearest numbers don't add up?** The ticket rounds
+  every self weight and total to the nearest, which can break rule 1. `a` 1 and `b` 1, by 1/2, would
+  each stay 1 under a grand total of 1. Rule 1 outranks the ticket, so on just those inputs some
+  numbers round the other way, as "Scaling" says below. Here `a` gets 1 and `b` gets 0.
 
 ## Rules that must always hold
 1. A node's total is its self weight plus its children's totals.
@@ -17,6 +20,10 @@ None.
 9. A row's total is the sum of its callers' shares, and is also its self weight plus its callees'
    shares.
 10. Making, reading and comparing tables never fails or crashes, on any tree.
+11. A scaled tree has exactly the paths of the original.
+12. No scaled self weight or total is a whole unit or more away from its exact value.
+13. Scaling never crashes, and fails only if the denominator is 0 or the scaled grand total wouldn't
+    fit in a weight.
 
 ## Other rules that a user would notice
 - A path or a span with no weight still gets its nodes, and they count in `==` and in a comparison.
@@ -45,6 +52,19 @@ None.
   missing label from one that has no weight.
 - Making a table and reading all of it takes time and memory roughly in proportion to the number of
   nodes, whatever the depth or the number of labels. A million nodes take a few seconds at most.
+
+### Scaling
+- The grand total is always rounded to the nearest whole number, with a half going up. It's the
+  rounded total that has to fit.
+- Every other number is rounded that way too, if the tree then keeps rule 1.
+- Otherwise, from the root down, a node's scaled total is split among its self weight and its
+  children's totals. Those with the largest fractional parts round up, and the rest round down. In a
+  tie the self weight rounds up first, and then the children in the order of their labels.
+- The result depends only on the tree and the fraction's value.
+- A denominator of 0 is reported whatever the tree and the numerator are.
+- The numerator and the denominator are Weights, so a negative one is the caller's mistake, and
+  panics as any negative weight does.
+- A million nodes take about a second at most, however deep the tree is.
 
 ### Decisions that the owner has confirmed
 - Floats and borrowed types aren't labels. A NaN has no place in an order and isn't equal to itself,
