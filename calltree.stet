@@ -7,13 +7,14 @@ pub module
 
 must terminate
 
-part builder, calls, compare, label_table, recorder, reshape, tally, walk
+part builder, calls, compare, label_table, recorder, reshape, scale, tally, walk
 part proofs/calling, proofs/pruning, proofs/reshaping, proofs/shares
 part proofs/tallying, proofs/weights
 
 import ./internal/ancestors { is_key }
 import ./internal/loops
 import ./internal/paths { PathTable, Shape, root }
+import ./internal/rounding { Fraction }
 
 pub type Weight = Int where it >= 0
 

@@ -20,7 +20,7 @@ test "the shares add up to a total that was rounded either way" (
   below: u8,
 ) {
   fraction = Fraction { numerator, denominator: Int(below) + 1 }
-  parts = sizes.map(size => Amount(size))
+  parts = sizes.map(size => Weight(size))
   total = try parts.sum().mul_div(numerator, fraction.denominator, each(Round.floor, Round.ceiling))
   shares = fraction.apportion(parts, total)
   expect shares.sum() == total
