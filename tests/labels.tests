@@ -40,6 +40,7 @@ fn outcomes<L: Key + Ordered + Copy + Owned>(
     tree,
     tree.merged(other),
     tree.pruned(min_total),
+    tree.scaled(2, 7),
     tree.inverted(),
     tree.collapsed(),
     tree.collapsed_direct(),

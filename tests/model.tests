@@ -99,6 +99,53 @@ pub fn without_repeats(path: [Int]) -> List<Int> {
   kept
 }
 
+// Rounds each scaled number to the nearest by itself, so the totals may not add up.
+pub fn nearest_rows(model: Model, numerator: Int, denominator: Int) -> List<Row> {
+  expected_rows(model).map(row => Row {
+    path: row.path,
+    self_weight: Int(nearest(row.self_weight, numerator, denominator)),
+    total: Int(nearest(row.total, numerator, denominator)),
+  })
+}
+
+pub fn nearest(weight: Int, numerator: Int, denominator: Int) -> i128 {
+  (i128(weight) * numerator + denominator / 2) / denominator
+}
+
+// Starts from the nearest numbers. While a node's parts don't add up to its total, it moves the one
+// that's furthest out in that direction.
+pub fn scaled_rows(model: Model, numerator: Int, denominator: Int) -> List<Row> {
+  source = expected_rows(model)
+  var scaled = nearest_rows(model, numerator, denominator)
+  for at, row in source {
+    children = child_rows(source, row.path)
+    parts = [row.self_weight] + children.map(child => source[child].total)
+    var shares = [scaled[at].self_weight] + children.map(child => scaled[child].total)
+    loop {
+      excess = shares.sum(share => i128(share)) - scaled[at].total
+      if excess == 0 { break }
+      errors = List.filled_by(parts.size, i => {
+        (i128(shares[i]) * denominator - i128(parts[i]) * numerator, i)
+      })
+
+      (_, furthest) = errors.sorted()[if excess > 0 { parts.size - 1 } else { 0 }]
+      shares[furthest] -= Int(excess.sign())
+    }
+
+    scaled[at].self_weight = shares[0]
+    for i, child in children { scaled[child].total = shares[i + 1] }
+  }
+
+  scaled
+}
+
+// Returns the positions of the rows that are one label below a path.
+fn child_rows(all: [Row], path: [Int]) -> List<Int> {
+  List<Int>
+    .filled_by(all.size, at => at)
+    .filter(at => all[at].path.size == path.size + 1 and is_prefix(path, all[at].path))
+}
+
 pub fn expected_changes(before: Model, after: Model) -> List<(List<Int>, Change)> {
   (before_rows, after_rows) = (expected_rows(before), expected_rows(after))
   expected_rows(before + after).map(row => {

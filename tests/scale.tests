@@ -1,4 +1,5 @@
 import calltree { ScaleError, Tree, Weight }
+import ./model { Model, Sample, expected_rows, model_of, rows, tree_of }
 
 const most = Int.max_value()
 
@@ -96,3 +97,50 @@ test "a total that rounds the other way takes its descendants with it" {
 
 expect "{ScaleError.zero_denominator}" == "the denominator is 0"
 expect "{ScaleError.too_heavy}" == "the total weight would be more than 9223372036854775807"
+
+pub fn check_scaling(paths: Model, numerator: Weight, denominator: Weight) {
+  tree = Tree<Int>.of_paths(paths)
+  if denominator == 0 {
+    expect tree.scaled(numerator, denominator) fails :zero_denominator
+    return
+  }
+
+  if model.nearest(tree.total(), numerator, denominator) > most {
+    expect tree.scaled(numerator, denominator) fails :too_heavy
+    return
+  }
+
+  scaled = tree.scaled(numerator, denominator)
+  found = rows(scaled)
+  expect found == model.scaled_rows(paths, numerator, denominator)
+
+  // Building it again works its totals out afresh.
+  expect Tree<Int>.of_paths(scaled.weighted_paths()) == scaled
+  for at, row in expected_rows(paths) {
+    for (before, after) in [
+      (row.self_weight, found[at].self_weight),
+      (row.total, found[at].total),
+    ] {
+      expect (i128(after) * denominator - i128(before) * numerator).abs() < denominator
+    }
+  }
+}
+
+test "scaling agrees with the model" (samples: List<Sample>, numerator: u8, denominator: u8) {
+  check_scaling(model_of(samples), numerator, denominator)
+}
+
+test "a fraction of any size agrees with the model" (
+  samples: List<Sample>,
+  numerator: Weight,
+  denominator: Weight,
+) {
+  check_scaling(model_of(samples), numerator, denominator)
+}
+
+test "only the tree and the fraction's value matter" (samples: List<Sample>, extra: u32) {
+  (numerator, denominator) = (Weight(each(1, 5)), Weight(each(2, 3, 100)))
+  factor = Int(extra) + 1
+  expect tree_of(samples).scaled(numerator, denominator)
+    == tree_of(samples.reversed()).scaled(numerator * factor, denominator * factor)
+}

@@ -5,6 +5,7 @@ import calltree { Builder, Tree, Weight }
 import random
 import ./label_table { check_table }
 import ./model { Model, expected_rows, rewritten_rows, rows }
+import ./scale { check_scaling }
 
 // Paths are drawn from `labels` labels, and weights from 0 to `heaviest`.
 table Kind | paths: Size | longest: Size | labels: Int | heaviest: Int {
@@ -127,4 +128,13 @@ test "a comparison agrees with the model" (seed: u64) {
 test "a table by label agrees with the model" (seed: u64) {
   var rng = random.new(seed)
   check_table(draw(each(Kind.all), edit rng))
+}
+
+test "scaling agrees with the model" (seed: u64) {
+  var rng = random.new(seed)
+  paths = draw(each(Kind.all), edit rng)
+
+  // Small terms make ties, and large ones make products that don't fit in an Int.
+  largest = try rng.choice([7, 5000, Int.max_value()])
+  check_scaling(paths, Weight(rng.between(1, largest)), Weight(rng.between(1, largest)))
 }
