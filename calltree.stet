@@ -8,7 +8,7 @@ pub module
 must terminate
 
 part builder, calls, compare, label_table, recorder, reshape, scale, tally, walk
-part proofs/calling, proofs/pruning, proofs/reshaping, proofs/shares
+part proofs/calling, proofs/pruning, proofs/reshaping, proofs/scaling, proofs/shares
 part proofs/tallying, proofs/weights
 
 import ./internal/ancestors { is_key }

@@ -88,6 +88,7 @@ pub data Inputs<L: Key + Ordered + Copy + Owned> {
   path: List<L>,
   label: L,
   number: Weight,
+  denominator: Weight,
   time: Int,
   order: Order,
   row_order: RowOrder,
@@ -126,6 +127,7 @@ fn call_everything<L: Key + Ordered + Copy + Owned>(inputs: Inputs<L>) {
 
   _ = (tree.pruned(number), tree.pruned_to_depth(number))
   _ = (tree.inverted(), tree.focused(label), tree.collapsed(), tree.collapsed_direct())
+  _ = tree.scaled(number, inputs.denominator) catch _ {}
 
   // Any caller's test picks some set of paths, so this one stands for them all.
   _ = tree.pruned_where(node => picked.has(node.path()))

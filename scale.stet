@@ -19,6 +19,27 @@ ScaleError is Shown {
 // rounded to the nearest whole number, with a half going up, unless the totals then wouldn't add
 // up. In that case some round the other way, though never the grand total.
 pub fn Tree.scaled(self, numerator: Weight, denominator: Weight) -> Tree<L> fails ScaleError {
+  claim fails
+    == (denominator == 0 or 2 * @total() * numerator >= (2 * Int.max_value() + 1) * denominator)
+  claim if fails error { (error is :zero_denominator) == (denominator == 0) }
+  claim if succeeds {
+    result.is_scaling_of(self, Fraction { numerator, denominator })
+  }
+
+  // However it's rounded, no path comes or goes, and no number is a whole unit out.
+  claim if succeeds {
+    every path: List<L> { result.has(path) == @has(path) }
+  }
+
+  claim if succeeds {
+    every at in 0..@size() {
+      result.path(at) == @path(at)
+        and (result.self_weights[at] * denominator - @self_weights[at] * numerator).abs()
+          < denominator
+        and (result.totals[at] * denominator - @totals[at] * numerator).abs() < denominator
+    }
+  }
+
   if denominator == 0 { fail ScaleError.zero_denominator }
   fraction = Fraction { numerator, denominator }
   grand_total = fraction.nearest(@total()) else fail ScaleError.too_heavy
@@ -27,15 +48,48 @@ pub fn Tree.scaled(self, numerator: Weight, denominator: Weight) -> Tree<L> fail
   // errors too.
   var self_weights = List<Weight>(), totals: List<Weight> = [grand_total]
   for at in 0..@size() {
+    invariant self_weights.size == at
+      and totals.size == @shape.first_child[at]
+      and totals[root] == grand_total
+    invariant self_weights.sum() + totals[at..].sum() == grand_total
+    invariant every node, total in totals { fraction.is_close(@totals[node], total) }
+    invariant every node in 0..at { is_split(self, fraction, self_weights, totals, node) }
+
     shares = fraction.apportion(@parts(at), totals[at])
+    proof one_more_split(self, fraction, self_weights, totals, shares)
     self_weights.push(shares[0])
     totals.extend(shares[1..])
   }
 
-  Tree { shape: @shape, self_weights, totals }
+  scaled = Tree { shape: @shape, self_weights, totals }
+  prove scaled.is_scaling_of(self, fraction)
+  prove every at in 0..@size() {
+    fraction.is_close(@self_weights[at], scaled.self_weights[at])
+  } by {
+    scaling_is_close(scaled, self, fraction, at)
+  }
+
+  scaled
 }
 
 // Returns what a node's total is made of: its self weight, and then its children's totals.
 fn Tree.parts(self, at: Size) -> List<Weight> {
+  claim result == @parts_of(at)
+
   [@self_weights[at]] + @totals[@shape.first_child[at]..@shape.first_child[at + 1]]
+}
+
+spec fn Tree.parts_of(self, at: Int) -> [Int] {
+  parts_in(at, @shape.first_child, @self_weights, @totals)
+}
+
+spec fn parts_in(at: Int, first_child: [Size], self_weights: [Int], totals: [Int]) -> [Int] {
+  [self_weights[at]] + totals[first_child[at]..first_child[at + 1]]
+}
+
+// The tree has the source's nodes and the nearest grand total, and each total is split fairly.
+spec fn Tree.is_scaling_of(self, source: Tree<L>, fraction: Fraction) -> Bool {
+  @shape == source.shape
+    and fraction.is_nearest(source.total(), @total())
+    and every at in 0..@size() { fraction.is_fair(source.parts_of(at), @parts_of(at)) }
 }

@@ -1,12 +1,44 @@
 // Multiplies weights by a fraction, and rounds them so that they still add up.
 
+part proofs/apportioning
+
 import /calltree { Weight }
 
 pub data Fraction { numerator: Weight, denominator: Weight } where denominator > 0
 
+// How far a rounded number is above a weight's exact scaled value, times the denominator.
+pub spec fn Fraction.error(self, weight: Int, rounded: Int) -> Int {
+  rounded * @denominator - weight * @numerator
+}
+
+// The rounded number is less than a whole unit from the exact value.
+pub spec fn Fraction.is_close(self, weight: Int, rounded: Int) -> Bool {
+  -@denominator < @error(weight, rounded) < @denominator
+}
+
+pub spec fn Fraction.is_nearest(self, weight: Int, rounded: Int) -> Bool {
+  -@denominator < 2 * @error(weight, rounded) <= @denominator
+}
+
+// Each part is rounded up or down. One that went up has a larger fractional part than any that
+// didn't, or has the same and comes first.
+pub spec fn Fraction.is_fair(self, parts: [Int], shares: [Int]) -> Bool {
+  shares.size == parts.size
+    and (every at in 0..parts.size { @is_close(parts[at], shares[at]) })
+    and every up in 0..parts.size {
+      every down in 0..parts.size {
+        gap = @error(parts[up], shares[up]) - @error(parts[down], shares[down])
+        gap < @denominator or (gap == @denominator and up < down)
+      }
+    }
+}
+
 // Scales a weight to the nearest whole number, with a half going up. Returns none if that doesn't
 // fit in an Int.
 pub fn Fraction.nearest(self, weight: Weight) -> Weight? {
+  claim (result is none) == (2 * @error(weight, Int.max_value()) <= -@denominator)
+  claim if result is some(rounded) { @is_nearest(weight, rounded) }
+
   Weight(try weight.mul_div(@numerator, @denominator, :half_up))
 }
 
@@ -14,10 +46,33 @@ pub fn Fraction.nearest(self, weight: Weight) -> Weight? {
 // scaled sum, rounded either way. Those with the largest remainders go up, and in a tie the earlier
 // ones. So each goes to its nearest whole number if those add up.
 pub fn Fraction.apportion(self, parts: [Weight], total: Weight) -> List<Weight> {
+  proved require @is_close(parts.sum(), total)
+  claim never panics
+  claim result.sum() == total and @is_fair(parts, result)
+
+  prove every part in parts { part * @numerator < (total + 1) * @denominator } by {
+    mul_monotonic(part, parts.sum(), @numerator)
+  }
+
   var shares = List<Weight>.filled_by(parts.size, at => @floor(parts[at]))
-  spare = total - shares.sum()
   remainders = List<Weight>.filled_by(parts.size, at => @remainder(parts[at]))
-  for at in largest_first(remainders)[..spare] { shares[at] += 1 }
+  spec floors = shares
+  proof remainders_add_up(self, parts, floors, remainders)
+  prove floors.sum() <= total
+  spare = total - shares.sum()
+  order = largest_first(remainders)
+  proof enough_remainders(remainders, order, spare, @denominator)
+  for rank, at in order[..spare] {
+    invariant shares.size == parts.size and shares.sum() == floors.sum() + rank
+    invariant every i, other in order {
+      shares[other] == floors[other] + if i < rank { 1 } else { 0 }
+    }
+
+    prove shares[at] <= shares.sum()
+    shares[at] += 1
+  }
+
+  proof largest_are_fair(self, parts, floors, remainders, order, spare, shares)
   shares
 }
 
@@ -31,7 +86,12 @@ fn Fraction.remainder(self, weight: Weight) -> Weight {
 
 // Returns the weights' positions. Those that tie stay in order.
 fn largest_first(weights: [Weight]) -> List<Size> {
+  claim never panics
+  claim is_largest_first(weights, result)
+
   var order = List<Size>.filled_by(weights.size, at => at)
+  spec unsorted = order
   order.sort_by_int(at => -weights[at])
+  prove every at in 0..weights.size { unsorted[at] == at and order.has(at) }
   order
 }

@@ -1,0 +1,79 @@
+// Lemmas about rounding the parts of a total.
+
+part of rounding
+
+spec fn is_largest_first(weights: [Int], order: [Int]) -> Bool {
+  order.size == weights.size
+    and is_permutation(order, range_list(0, weights.size))
+    and (every at in order { 0 <= at < weights.size })
+    and (every at in 0..weights.size { order.has(at) })
+    and every later in 0..order.size {
+      every earlier in 0..later {
+        (a, b) = (order[earlier], order[later])
+        weights[a] > weights[b] or (weights[a] == weights[b] and a < b)
+      }
+    }
+}
+
+spec fn is_division(fraction: Fraction, parts: [Int], floors: [Int], remainders: [Int]) -> Bool {
+  parts.size == floors.size == remainders.size and every at in 0..parts.size {
+    0 <= remainders[at] < fraction.denominator
+      and remainders[at] == -fraction.error(parts[at], floors[at])
+  }
+}
+
+proof fn remainders_add_up(fraction: Fraction, parts: [Int], floors: [Int], remainders: [Int]) {
+  require is_division(fraction, parts, floors, remainders)
+  decreases parts.size
+  claim remainders.sum() == -fraction.error(parts.sum(), floors.sum())
+
+  if parts.size > 0 {
+    remainders_add_up(fraction, parts[1..], floors[1..], remainders[1..])
+  }
+}
+
+// Each remainder is less than a unit, so the spare units run out before the remainders do. That's
+// why a part that's already whole never gets one.
+proof fn enough_remainders(remainders: [Int], order: [Int], spare: Int, unit: Int) {
+  require is_largest_first(remainders, order), unit > 0
+  require every remainder in remainders { 0 <= remainder < unit }
+  require (spare - 1) * unit < remainders.sum()
+  claim spare <= order.size and every rank in 0..spare { remainders[order[rank]] > 0 }
+
+  sorted = order.map(at => remainders.get(at) else 0)
+  permutation_sum(order, range_list(0, order.size), at => remainders.get(at) else 0)
+  prove sorted.sum() == remainders.sum()
+  if spare > 0 {
+    cut = min(spare - 1, sorted.size)
+    sum_bounds(sorted[..cut], remainder => remainder, 0, unit)
+    mul_monotonic(cut, spare - 1, unit)
+    prove sorted[cut..].sum() > 0
+    prove cut < sorted.size
+    sum_bounds(sorted[cut..], remainder => remainder, 0, sorted[cut])
+    prove sorted[cut] > 0
+  }
+}
+
+proof fn largest_are_fair(
+  fraction: Fraction,
+  parts: [Int],
+  floors: [Int],
+  remainders: [Int],
+  order: [Int],
+  spare: Int,
+  shares: [Int],
+) {
+  require is_division(fraction, parts, floors, remainders), is_largest_first(remainders, order)
+  require spare <= order.size, every rank in 0..spare { remainders[order[rank]] > 0 }
+  require shares.size == parts.size
+  require every rank, at in order {
+    shares[at] == floors[at] + if rank < spare { 1 } else { 0 }
+  }
+
+  claim fraction.is_fair(parts, shares)
+
+  prove every rank, at in order {
+    fraction.error(parts[at], shares[at]) + remainders[at]
+      == if rank < spare { fraction.denominator } else { 0 }
+  }
+}
