@@ -72,6 +72,61 @@ pub fn Tree.scaled(self, numerator: Weight, denominator: Weight) -> Tree<L> fail
   scaled
 }
 
+// If rounding each number to the nearest makes a tree at all, then that's the one that's returned.
+pub proof fn scaled_to_nearest<L: Key + Ordered + Copy + Owned>(
+  tree: Tree<L>,
+  nearest: Tree<L>,
+  numerator: Weight,
+  denominator: Weight,
+) {
+  require denominator > 0, nearest.shape == tree.shape
+
+  spec fraction = Fraction { numerator, denominator }
+
+  require every at in 0..tree.size() {
+    fraction.is_nearest(tree.self_weights[at], nearest.self_weights[at])
+      and fraction.is_nearest(tree.totals[at], nearest.totals[at])
+  }
+
+  claim tree.scaled(numerator, denominator) returns scaled and scaled == nearest
+
+  prove every at in 0..tree.size() {
+    fraction.is_fair(tree.parts_of(at), nearest.parts_of(at))
+  } by {
+    rounding.nearest_is_fair(fraction, tree.parts_of(at), nearest.parts_of(at))
+  }
+
+  mul_monotonic(nearest.total(), Int.max_value(), denominator)
+  if tree.scaled(numerator, denominator) returns scaled {
+    scalings_agree(scaled, nearest, tree, fraction, tree.size())
+  }
+}
+
+// Only the trees' and the fractions' values matter. Each fraction is a numerator and a denominator.
+pub proof fn scaled_by_value<L: Key + Ordered + Copy + Owned>(
+  tree: Tree<L>,
+  twin: Tree<L>,
+  a: (Weight, Weight),
+  b: (Weight, Weight),
+) {
+  require tree == twin, a.1 > 0, b.1 > 0, a.0 * b.1 == b.0 * a.1
+  claim if tree.scaled(a.0, a.1) returns one {
+    twin.scaled(b.0, b.1) returns other and one == other
+  }
+
+  by_a = Fraction { numerator: a.0, denominator: a.1 }
+  by_b = Fraction { numerator: b.0, denominator: b.1 }
+  if tree.scaled(a.0, a.1) returns one {
+    rounding.equal_fractions_round_alike(by_a, by_b, tree.total(), one.total())
+    prove every at in 0..tree.size() { by_b.is_fair(twin.parts_of(at), one.parts_of(at)) } by {
+      rounding.equal_fractions_split_alike(by_a, by_b, tree.parts_of(at), one.parts_of(at))
+    }
+
+    mul_monotonic(one.total(), Int.max_value(), b.1)
+    if twin.scaled(b.0, b.1) returns other { scalings_agree(one, other, twin, by_b, twin.size()) }
+  }
+}
+
 // Returns what a node's total is made of: its self weight, and then its children's totals.
 fn Tree.parts(self, at: Size) -> List<Weight> {
   claim result == @parts_of(at)

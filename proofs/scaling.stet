@@ -37,6 +37,12 @@ proof fn one_more_split<L: Key + Ordered + Copy + Owned>(
   claim every node, total in totals + shares[1..] { fraction.is_close(source.totals[node], total) }
   claim every node in 0..at + 1 {
     is_split(source, fraction, self_weights + [shares[0]], totals + shares[1..], node)
+  } by {
+    (first, end) = (source.shape.first_child[node], source.shape.first_child[node + 1])
+    prove (totals + shares[1..])[first..end]
+      == if node < at { totals[first..end] } else { shares[1..] }
+    prove [shares[0]] + shares[1..] == shares
+    cases node < at
   }
 }
 
@@ -57,5 +63,38 @@ proof fn scaling_is_close<L: Key + Ordered + Copy + Owned>(
     parent = source.shape.parent_of(at)
     part = 1 + at - source.shape.first_child[parent]
     prove fraction.is_close(source.parts_of(parent)[part], scaled.parts_of(parent)[part])
+  }
+}
+
+// Two scalings agree on the first `done` nodes and their children's totals.
+proof fn scalings_agree<L: Key + Ordered + Copy + Owned>(
+  a: Tree<L>,
+  b: Tree<L>,
+  source: Tree<L>,
+  fraction: Fraction,
+  done: Int,
+) {
+  require a.is_scaling_of(source, fraction), b.is_scaling_of(source, fraction)
+  require 0 <= done <= source.size()
+  decreases done
+  claim every at in 0..done { a.self_weights[at] == b.self_weights[at] }
+  claim every at in 0..source.shape.first_child[done] { a.totals[at] == b.totals[at] }
+
+  if done == 0 {
+    scaling_keeps_order(a.total(), b.total(), fraction.denominator)
+  } else {
+    last = done - 1
+    scalings_agree(a, b, source, fraction, last)
+    rounding.fair_shares_are_unique(
+      fraction,
+      source.parts_of(last),
+      a.parts_of(last),
+      b.parts_of(last),
+    )
+    first = source.shape.first_child[last]
+    prove a.parts_of(last)[0] == b.parts_of(last)[0]
+    prove every at in first..source.shape.first_child[done] { a.totals[at] == b.totals[at] } by {
+      prove a.parts_of(last)[1 + at - first] == b.parts_of(last)[1 + at - first]
+    }
   }
 }

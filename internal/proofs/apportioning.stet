@@ -77,3 +77,74 @@ proof fn largest_are_fair(
       == if rank < spare { fraction.denominator } else { 0 }
   }
 }
+
+pub proof fn nearest_is_fair(fraction: Fraction, parts: [Int], shares: [Int]) {
+  require shares.size == parts.size
+  require every at in 0..parts.size { fraction.is_nearest(parts[at], shares[at]) }
+  claim fraction.is_fair(parts, shares)
+}
+
+// There's only one fair way to split a total.
+pub proof fn fair_shares_are_unique(fraction: Fraction, parts: [Int], a: [Int], b: [Int]) {
+  require fraction.is_fair(parts, a), fraction.is_fair(parts, b), a.sum() == b.sum()
+  claim a == b
+
+  prove every at in 0..parts.size {
+    gap = fraction.error(parts[at], a[at]) - fraction.error(parts[at], b[at])
+    (a[at] <= b[at] or gap >= fraction.denominator)
+      and (a[at] >= b[at] or gap <= -fraction.denominator)
+  } by {
+    scaling_keeps_order(a[at], b[at], fraction.denominator)
+  }
+
+  if every at in 0..parts.size { a[at] <= b[at] } {
+    same_if_none_is_larger(a, b)
+  } else {
+    same_if_none_is_larger(b, a)
+  }
+}
+
+proof fn same_if_none_is_larger(a: [Int], b: [Int]) {
+  require a.size == b.size, every at in 0..a.size { a[at] <= b[at] }
+  decreases a.size
+  claim a == b or a.sum() < b.sum()
+
+  if a.size > 0 { same_if_none_is_larger(a[1..], b[1..]) }
+}
+
+pub proof fn equal_fractions_round_alike(a: Fraction, b: Fraction, weight: Int, rounded: Int) {
+  require a.numerator * b.denominator == b.numerator * a.denominator
+  claim a.is_close(weight, rounded) == b.is_close(weight, rounded)
+  claim a.is_nearest(weight, rounded) == b.is_nearest(weight, rounded)
+
+  errors_have_one_sign(a, b, weight, rounded - 1)
+  errors_have_one_sign(a, b, weight, rounded + 1)
+  errors_have_one_sign(a, b, 2 * weight, 2 * rounded - 1)
+  errors_have_one_sign(a, b, 2 * weight, 2 * rounded + 1)
+}
+
+pub proof fn equal_fractions_split_alike(a: Fraction, b: Fraction, parts: [Int], shares: [Int]) {
+  require a.numerator * b.denominator == b.numerator * a.denominator, a.is_fair(parts, shares)
+  claim b.is_fair(parts, shares)
+
+  prove every at in 0..parts.size { b.is_close(parts[at], shares[at]) } by {
+    equal_fractions_round_alike(a, b, parts[at], shares[at])
+  }
+
+  prove every up in 0..parts.size {
+    every down in 0..parts.size {
+      gap = b.error(parts[up], shares[up]) - b.error(parts[down], shares[down])
+      gap < b.denominator or (gap == b.denominator and up < down)
+    }
+  } by {
+    errors_have_one_sign(a, b, parts[up] - parts[down], shares[up] - shares[down] - 1)
+  }
+}
+
+proof fn errors_have_one_sign(a: Fraction, b: Fraction, weight: Int, rounded: Int) {
+  require a.numerator * b.denominator == b.numerator * a.denominator
+  claim (a.error(weight, rounded) < 0) == (b.error(weight, rounded) < 0)
+  claim (a.error(weight, rounded) > 0) == (b.error(weight, rounded) > 0)
+
+  prove a.error(weight, rounded) * b.denominator == b.error(weight, rounded) * a.denominator
+}
