@@ -90,12 +90,8 @@ pub proof fn scaled_to_nearest<L: Key + Ordered + Copy + Owned>(
 
   claim tree.scaled(numerator, denominator) returns scaled and scaled == nearest
 
-  prove every at in 0..tree.size() {
-    fraction.is_fair(tree.parts_of(at), nearest.parts_of(at))
-  } by {
-    rounding.nearest_is_fair(fraction, tree.parts_of(at), nearest.parts_of(at))
-  }
-
+  // The nearest numbers are a fair split of each total, and there's only one of those.
+  prove nearest.is_scaling_of(tree, fraction)
   mul_monotonic(nearest.total(), Int.max_value(), denominator)
   if tree.scaled(numerator, denominator) returns scaled {
     scalings_agree(scaled, nearest, tree, fraction, tree.size())

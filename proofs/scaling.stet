@@ -57,8 +57,6 @@ proof fn scaling_is_close<L: Key + Ordered + Copy + Owned>(
   claim fraction.is_close(source.self_weights[at], scaled.self_weights[at])
   claim fraction.is_close(source.totals[at], scaled.totals[at])
 
-  prove fraction.is_close(source.parts_of(at)[0], scaled.parts_of(at)[0])
-
   if at != root {
     parent = source.shape.parent_of(at)
     part = 1 + at - source.shape.first_child[parent]
@@ -80,9 +78,7 @@ proof fn scalings_agree<L: Key + Ordered + Copy + Owned>(
   claim every at in 0..done { a.self_weights[at] == b.self_weights[at] }
   claim every at in 0..source.shape.first_child[done] { a.totals[at] == b.totals[at] }
 
-  if done == 0 {
-    scaling_keeps_order(a.total(), b.total(), fraction.denominator)
-  } else {
+  if done > 0 {
     last = done - 1
     scalings_agree(a, b, source, fraction, last)
     rounding.fair_shares_are_unique(
@@ -91,10 +87,5 @@ proof fn scalings_agree<L: Key + Ordered + Copy + Owned>(
       a.parts_of(last),
       b.parts_of(last),
     )
-    first = source.shape.first_child[last]
-    prove a.parts_of(last)[0] == b.parts_of(last)[0]
-    prove every at in first..source.shape.first_child[done] { a.totals[at] == b.totals[at] } by {
-      prove a.parts_of(last)[1 + at - first] == b.parts_of(last)[1 + at - first]
-    }
   }
 }

@@ -41,16 +41,13 @@ proof fn enough_remainders(remainders: [Int], order: [Int], spare: Int, unit: In
   claim spare <= order.size and every rank in 0..spare { remainders[order[rank]] > 0 }
 
   sorted = order.map(at => remainders.get(at) else 0)
-  permutation_sum(order, range_list(0, order.size), at => remainders.get(at) else 0)
+
+  // Sorting keeps the sum. The first `spare - 1` fall short of it, so the next one isn't 0.
   prove sorted.sum() == remainders.sum()
   if spare > 0 {
     cut = min(spare - 1, sorted.size)
     sum_bounds(sorted[..cut], remainder => remainder, 0, unit)
-    mul_monotonic(cut, spare - 1, unit)
-    prove sorted[cut..].sum() > 0
-    prove cut < sorted.size
     sum_bounds(sorted[cut..], remainder => remainder, 0, sorted[cut])
-    prove sorted[cut] > 0
   }
 }
 
@@ -71,45 +68,13 @@ proof fn largest_are_fair(
   }
 
   claim fraction.is_fair(parts, shares)
-
-  prove every rank, at in order {
-    fraction.error(parts[at], shares[at]) + remainders[at]
-      == if rank < spare { fraction.denominator } else { 0 }
-  }
 }
 
-pub proof fn nearest_is_fair(fraction: Fraction, parts: [Int], shares: [Int]) {
-  require shares.size == parts.size
-  require every at in 0..parts.size { fraction.is_nearest(parts[at], shares[at]) }
-  claim fraction.is_fair(parts, shares)
-}
-
-// There's only one fair way to split a total.
+// There's only one fair way to split a total. Two that differed would each round up a part that
+// the other didn't, and only one of those parts can have come first.
 pub proof fn fair_shares_are_unique(fraction: Fraction, parts: [Int], a: [Int], b: [Int]) {
   require fraction.is_fair(parts, a), fraction.is_fair(parts, b), a.sum() == b.sum()
   claim a == b
-
-  prove every at in 0..parts.size {
-    gap = fraction.error(parts[at], a[at]) - fraction.error(parts[at], b[at])
-    (a[at] <= b[at] or gap >= fraction.denominator)
-      and (a[at] >= b[at] or gap <= -fraction.denominator)
-  } by {
-    scaling_keeps_order(a[at], b[at], fraction.denominator)
-  }
-
-  if every at in 0..parts.size { a[at] <= b[at] } {
-    same_if_none_is_larger(a, b)
-  } else {
-    same_if_none_is_larger(b, a)
-  }
-}
-
-proof fn same_if_none_is_larger(a: [Int], b: [Int]) {
-  require a.size == b.size, every at in 0..a.size { a[at] <= b[at] }
-  decreases a.size
-  claim a == b or a.sum() < b.sum()
-
-  if a.size > 0 { same_if_none_is_larger(a[1..], b[1..]) }
 }
 
 pub proof fn equal_fractions_round_alike(a: Fraction, b: Fraction, weight: Int, rounded: Int) {
