@@ -2,7 +2,7 @@
 
 part proofs/apportioning
 
-import /calltree { Weight }
+import ../calltree { Weight }
 
 pub data Fraction { numerator: Weight, denominator: Weight } where denominator > 0
 
