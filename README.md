@@ -141,6 +141,7 @@ depth or the number of labels. A million nodes take about a second.
 | `pruned(min_total)`, `pruned_to_depth(depth)`, `pruned_where(test)` | Remove nodes, and add their totals to the self weight of the surviving parent. |
 | `collapsed()` | Cuts the loops out of each path, so the weight of `a b a c` goes to `a c`. The node `a b` stays too, even if it's left with no weight. |
 | `collapsed_direct()` | Folds only a label that follows itself, so `a a b a` becomes `a b a`. |
+| `scaled(numerator, denominator)` | Multiplies every weight by a fraction, and rounds it as "Scaling" says below. |
 
 Nothing recurses, so a path can be any length. On a million nodes, most of these calls take under
 half a second. But three take a step for each label of each path that they handle.
@@ -149,6 +150,45 @@ half a second. But three take a step for each label of each path that they handl
 - `inverted` and `weighted_paths` handle the paths that have a self weight, and `weighted_paths` the
   leaves too. That's quadratic if every level has one, and inverting recursion that's 40,000 deep
   takes about 18 s. So collapse recursion first, or cut other deep paths with `pruned_to_depth`.
+
+## Scaling
+`tree.scaled(numerator, denominator)` returns a tree with the same paths, and each self weight and
+total times the fraction. Use it to compare runs of different lengths, or to change units. Both
+numbers are Weights of any size, and only the fraction's value matters, so 2/6 gives what 1/3 does.
+A node that's left with no weight stays.
+
+```stet
+import local/calltree { Tree }
+
+fn main() {
+  // The first run served 100 requests, and the second served 300.
+  earlier = Tree<Text>.of_paths([(["main", "parse"], 200), (["main", "draw"], 500)])
+  later = Tree<Text>.of_paths([(["main", "parse"], 600), (["main", "draw"], 1800)])
+  for (label, change) in earlier.label_table().compare(later.scaled(100, 300).label_table()) {
+    Console.print("{label} changed by {change.total_change()}")
+  }
+}
+```
+```text
+draw changed by 100
+main changed by 100
+parse changed by 0
+```
+
+Each number is rounded to the nearest whole one, with a half going up, **unless the totals then
+wouldn't add up.** By 1/2, `a` 1 and `b` 1 can't both stay 1 under a grand total of 1. In such a
+tree the grand total is still the nearest, and from the root down, each total is split among its
+node's self weight and its children's totals. Those with the largest fractional parts round up, and
+the rest round down. A tie goes to the self weight, and then by label, so here `a` gets 1 and `b`
+gets 0.
+
+No node's self weight or total is ever a whole unit from its exact value. But a row in a table adds
+up many nodes, and their rounding with them, so it can be further out. Where single nodes would come
+to only a few units, scale the shorter run up instead.
+
+The call fails with a `ScaleError`, which is `:zero_denominator`, or `:too_heavy` if the rounded
+grand total would be more than the largest Int. A million nodes take well under a second, however
+deep the tree is.
 
 ## What's proved
 These hold for trees of any width, depth and weight.
@@ -171,6 +211,11 @@ These hold for trees of any width, depth and weight.
   label twice, and after `collapsed_direct()`, no label follows itself.
 - **No weight is lost.** Pruning, collapsing and inverting keep the grand total, and the totals of a
   focus's two trees add up to it.
+- **Scaling.** A scaled tree has exactly the paths of the original, and no node's self weight or
+  total is a whole unit from its exact value. The grand total is the nearest whole number, and so is
+  every other number if those add up. Otherwise each total is split as this page describes. The
+  result depends only on the tree and the fraction's value. The call fails exactly when the
+  denominator is 0 or the rounded grand total wouldn't fit, and its error says which.
 - **Events.** An event is refused exactly when it's backdated, is mismatched or would overflow the
   total. It then changes nothing, and its error is the first that applies in NOTES.md's order. An
   accepted one opens or closes just its span, and adds the time since the latest event to the path
@@ -195,7 +240,8 @@ The claims are beside the code, and those about several calls are in proved.stet
 
 ### Where the proofs stop
 - They're checked for Int and Text labels. Other types are only tested, with u64s, lists, tuples and
-  records (tests/labels.tests).
+  records (tests/labels.tests). Two of scaling's are checked for Int labels alone: that every number
+  is the nearest if those add up, and that only the tree and the fraction's value matter.
 - `pruned_where` is proved for a test that picks any set of paths. One that keeps state between its
   calls is only tested.
 - They don't cover running out of memory, or a panic in your own closure. The sign of a weight or a
@@ -213,5 +259,6 @@ The claims are beside the code, and those about several calls are in proved.stet
 The tests compare each operation with a plain list of paths (tests/model.tests), on small generated
 trees and on wide, bushy, deep and heavy ones (tests/shapes.tests). test/large.stet runs the
 operations on trees a million nodes wide and deep, and checks their totals and their order.
-test/large_tables.stet checks every number in the tables of three such trees, and times them. No
-time or memory is proved.
+test/large_tables.stet checks every number in the tables of three such trees, and times them.
+test/large_scaling.stet does the same for scaling, on four. No time or memory is proved.
+test/installed.sh adds the package to another project, and runs a program there.
