@@ -183,15 +183,17 @@ the rest round down. A tie goes to the self weight, and then by label, so here `
 gets 0.
 
 No node's self weight or total is ever a whole unit from its exact value. But a row in a table adds
-up many nodes, and their rounding with them, so it can be further out. Where single nodes would come
-to only a few units, scale the shorter run up instead.
+up many nodes, and their rounding with them, so it can be far out. If 1,000 callers each give 1 to
+`a`, `b` and `c`, then by 1/3 the row for `a` gets 1,000 and the others get 0. Where single nodes
+would come to only a few units, multiply each run by the other's length instead, which rounds
+nothing.
 
 The call fails with a `ScaleError`, which is `:zero_denominator`, or `:too_heavy` if the rounded
 grand total would be more than the largest Int. A million nodes take well under a second, however
 deep the tree is.
 
 ## What's proved
-These hold for trees of any width, depth and weight.
+These hold for trees of any width, depth and weight, with Int or Text labels.
 - **Totals.** A node's total is its self weight plus its children's totals, and the grand total is
   the sum of the self weights.
 - **Building.** A tree has the root and each prefix of the paths that were added, and no other node.
@@ -205,25 +207,29 @@ These hold for trees of any width, depth and weight.
 - **Pruning.** Exactly the nodes that are too light, too deep or picked are removed, with all that's
   below them, and never the root. Each survivor's self weight grows by the totals of the children
   that it lost.
-- **Inverting, focusing and collapsing.** The result has exactly the nodes that this page and
-  NOTES.md describe, and each self weight is on its path's reversed, shortened or collapsed form.
-  A collapse leaves each self weight with the label that had it. After `collapsed()`, no path has a
-  label twice, and after `collapsed_direct()`, no label follows itself.
+- **Inverting, focusing and collapsing.** Each path is reversed, split off or collapsed as "Making
+  one tree from another" says, and takes its self weight with it. The result has those paths and
+  their prefixes, and no others. A collapse leaves each self weight with the label that had it,
+  though a label's total can fall. After `collapsed()`, no path has a label twice, and after
+  `collapsed_direct()`, no label follows itself.
 - **No weight is lost.** Pruning, collapsing and inverting keep the grand total, and the totals of a
   focus's two trees add up to it.
 - **Scaling.** A scaled tree has exactly the paths of the original, and no node's self weight or
   total is a whole unit from its exact value. The grand total is the nearest whole number, and so is
-  every other number if those add up. Otherwise each total is split as this page describes. The
+  every other number if the totals then add up. Otherwise each total is split as "Scaling" says. The
   result depends only on the tree and the fraction's value. The call fails exactly when the
-  denominator is 0 or the rounded grand total wouldn't fit, and its error says which.
-- **Events.** An event is refused exactly when it's backdated, is mismatched or would overflow the
-  total. It then changes nothing, and its error is the first that applies in NOTES.md's order. An
-  accepted one opens or closes just its span, and adds the time since the latest event to the path
-  of the spans that were open. `tree` and `tree_at` give just those paths and weights.
-- **Walking.** The list of nodes that a walk follows has each node once, depth first, with siblings
-  in the order that was asked for.
-- **Comparing trees.** The list that a comparison reads has each path of either tree once, with its
-  weights in each. Its self changes add up to the difference between the grand totals.
+  denominator is 0 or the rounded grand total wouldn't fit, and its error says which. The one-unit
+  bound doesn't hold for the rows of a scaled tree's table.
+- **Events.** An event is refused exactly when it's backdated, would overflow the total, or ends
+  anything but the innermost open span. It then changes nothing, and its error is the first of those
+  that applies. An accepted one opens or closes just its span, and adds the time since the latest
+  event to the path of the spans that were open. `tree` and `tree_at` give just those paths and
+  weights.
+- **Walking.** A walk first lists the nodes. That list has each node once, depth first, with
+  siblings in the order that was asked for. Handing them to your closure is only tested.
+- **Comparing trees.** A comparison first lists the changes. That list has each path of either tree
+  once, with its weights in each, and the changes in self weight add up to the difference between
+  the grand totals. Putting them in order and handing them to you is only tested.
 - **A table's rows.** `rows` lists each of the tree's labels once, in the order that was asked for,
   and `find` finds exactly those. A row's self weight is that of the paths that end in its label,
   and its total is that of the paths that have it, which is what a focus on it keeps. The rows' self
@@ -231,22 +237,22 @@ These hold for trees of any width, depth and weight.
 - **Callers and callees.** A row lists exactly its callers and its callees, each once, with the
   totals and shares and in the order that this page describes. Its total is the sum of its callers'
   shares, and is also its self weight plus its callees' shares.
-- **Comparing tables.** It lists each label of either table once, in order, with its row's weights
-  in each, and none just where there's no row.
+- **Comparing tables.** A comparison lists each label of either table once, in order, with its
+  weights in each. A side is none exactly when that table lacks the label.
 - **No crashes.** No call panics, for any tree, builder, recorder, path or time, and any weight or
   depth that isn't negative. That covers making, reading and comparing tables, which can't fail.
 
 The claims are beside the code, and those about several calls are in proved.stet.
 
 ### Where the proofs stop
-- They're checked for Int and Text labels. Other types are only tested, with u64s, lists, tuples and
-  records (tests/labels.tests). Two of scaling's are checked for Int labels alone: that every number
-  is the nearest if those add up, and that only the tree and the fraction's value matter.
+- Other types of label are only tested, with u64s, lists, tuples and records (tests/labels.tests).
+  Two rules of scaling are proved for Int labels alone: that every number is the nearest if the
+  totals then add up, and that only the tree and the fraction's value matter.
 - `pruned_where` is proved for a test that picks any set of paths. One that keeps state between its
   calls is only tested.
 - They don't cover running out of memory, or a panic in your own closure. The sign of a weight or a
   depth is checked at run time.
-- They take the standard library's claims as given, including some about its sorts that it assumes.
+- They assume that the standard library, including its sorting, does what it says.
 
 ## What's only tested
 - That `walk`, `compare` and `compare_each` hand each entry of those lists to the caller, in order
