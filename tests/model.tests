@@ -1,7 +1,7 @@
 // A slow and obvious model of a tree: the list of weighted paths that it was made from. It works
 // nothing out with the package's code.
 
-import calltree { Change, Node, Order, Tree, Weight, Weights }
+import calltree { Change, LabelTable, Node, Order, Tree, Weight, Weights }
 
 // There are few labels, so that generated paths often overlap and recur.
 pub type Label = Int where 0 <= it <= 3
@@ -226,6 +226,35 @@ fn expected_links(model: Model, neighbors: fn([Int]) -> (List<Int?>, List<Int?>)
 
 fn labels_in(model: Model) -> List<Int> {
   Set.of(model.flat_map(((path, _)) => path)).keys().sorted()
+}
+
+// All that a table says. Its rows are in the order of their labels.
+pub data Table { root_self_weight: Int, rows: List<TableRow> }
+
+pub data TableRow {
+  label: Int,
+  self_weight: Int,
+  total: Int,
+  callers: List<Link>,
+  callees: List<Link>,
+}
+
+pub fn Table.grand_total(self) -> Int { @root_self_weight + @rows.sum(row => row.self_weight) }
+
+// Returns what a caller finds by reading every row.
+pub fn read_table(table: LabelTable<Int>) -> Table {
+  Table {
+    root_self_weight: table.root_self_weight,
+    rows: table.rows().map(row => TableRow {
+      label: row.label(),
+      self_weight: row.self_weight(),
+      total: row.total(),
+      callers: row.callers()
+        .map(each => Link { label: each.label, total: each.total, share: each.share }),
+      callees: row.callees()
+        .map(each => Link { label: each.label, total: each.total, share: each.share }),
+    }),
+  }
 }
 
 // Returns what a walk visits.
