@@ -74,13 +74,17 @@ spec fn Tree.paths_leaving(self, caller: L?, callee: L) -> List<Bool> {
   @paths_where(path => is_last_call_from(path, caller, callee))
 }
 
+// No call is listed twice, and each is between the rows that a table has.
+spec fn are_calls(calls: [WeighedCall], row_count: Int) -> Bool {
+  calls.all_distinct(weighed => weighed.call) and every weighed in calls {
+    weighed.call.callee < row_count and (weighed.call.caller else -1) < row_count
+  }
+}
+
 // The list has each call that's on some path, once, with its weights.
 spec fn Tree.has_calls(self, calls: [WeighedCall]) -> Bool {
   labels = @shape.all_labels()
-  calls.all_distinct(weighed => weighed.call)
-    and (every weighed in calls {
-      weighed.call.callee < labels.size and (weighed.call.caller else -1) < labels.size
-    })
+  are_calls(calls, labels.size)
     and (every weighed in calls {
       (caller, callee) = (@label_in(weighed.call.caller), labels[weighed.call.callee])
       weighed.total == @weight_of_set(@paths_with_call(caller, callee))

@@ -12,20 +12,34 @@ pub type LabelTable<L: Key + Ordered + Copy + Owned> {
   // For each row, the positions of the calls to its label, and of those from it.
   calls_to: List<List<Size>>,
   calls_from: List<List<Size>>,
-  tree: ProofOnly<Tree<L>>,  // What it was made from.
 }
-  claim @labels == @tree.shape.all_labels()
+  claim paths.is_ascending(@labels)
     and @self_weights.size == @labels.size
     and @totals.size == @labels.size
-  claim every row, label in @labels {
-    @self_weights[row] == @tree.weight_of_set(@tree.paths_ending_in(label))
-      and @totals[row] == @tree.weight_of_set(@tree.paths_with(label))
-  }
-  claim @root_self_weight == @tree.self_weights[root]
-    and @root_self_weight + @self_weights.sum() == @tree.total()
-  claim @tree.has_calls(@calls)
+  claim @root_self_weight + @self_weights.sum() <= Int.max_value()
+  claim are_calls(@calls, @labels.size)
   claim are_positions(@calls_to, @calls.map(weighed => some(weighed.call.callee)), @labels.size)
   claim are_positions(@calls_from, @calls.map(weighed => weighed.call.caller), @labels.size)
+  claim every row, total in @totals {
+    total == sum_at(@calls.map(weighed => weighed.caller_share), @calls_to[row])
+      and total
+        == @self_weights[row]
+          + sum_at(@calls.map(weighed => weighed.callee_share), @calls_from[row])
+  }
+
+fn LabelTable.grand_total(self) -> Weight { @root_self_weight + @self_weights.sum() }
+
+// The table has the tree's labels and calls, and each of its numbers is the weight of some paths.
+pub spec fn LabelTable.is_table_of(self, tree: Tree<L>) -> Bool {
+  @labels == tree.shape.all_labels()
+    and (every row, label in @labels {
+      @self_weights[row] == tree.weight_of_set(tree.paths_ending_in(label))
+        and @totals[row] == tree.weight_of_set(tree.paths_with(label))
+    })
+    and @root_self_weight == tree.self_weights[root]
+    and @grand_total() == tree.total()
+    and tree.has_calls(@calls)
+}
 
 // These are the paths in a label's self weight, and in its total.
 spec fn Tree.paths_ending_in(self, label: L) -> List<Bool> {
@@ -36,7 +50,7 @@ spec fn Tree.paths_with(self, label: L) -> List<Bool> { @paths_where(path => pat
 
 // Pruning, and collapsing loops, can lower a label's total, so make the table before either.
 pub fn Tree.label_table(self) -> LabelTable<L> {
-  claim identical(result.tree, self) and result.root_self_weight == @root().self_weight()
+  claim result.is_table_of(self) and result.root_self_weight == @root().self_weight()
   claim every label: L {
     result.labels.has(label) == any path in @shape.paths() { path.has(label) }
   } by {
@@ -57,6 +71,15 @@ pub fn Tree.label_table(self) -> LabelTable<L> {
   calls = @weighed_calls(rows)
   calls_to = positions_by(calls.map(weighed => some(weighed.call.callee)), labels.size)
   calls_from = positions_by(calls.map(weighed => weighed.call.caller), labels.size)
+  prove every row, set in sets {
+    sum_at(calls.map(weighed => weighed.caller_share), calls_to[row]) == @weight_of_set(set)
+      and @weight_of_set(@paths_ending_in(labels[row]))
+          + sum_at(calls.map(weighed => weighed.callee_share), calls_from[row])
+        == @weight_of_set(set)
+  } by {
+    shares_split_total(self, calls, calls_to, calls_from, row)
+  }
+
   LabelTable {
     labels,
     self_weights: @self_weights_by(rows, labels.size),
@@ -65,7 +88,6 @@ pub fn Tree.label_table(self) -> LabelTable<L> {
     calls,
     calls_to,
     calls_from,
-    tree: proof_only(self),
   }
 }
 
@@ -97,7 +119,7 @@ pub fn LabelTable.rows(self, order: RowOrder = :by_label) -> List<LabelRow<L>> {
     any row in result { row.label() == label }
   }
 
-  claim @root_self_weight + result.sum(row => row.self_weight()) == @tree.total()
+  claim @root_self_weight + result.sum(row => row.self_weight()) == @grand_total()
   claim every at in 1..result.size {
     (a, b) = (result[at - 1], result[at])
     if order is :by_total and a.total() != b.total() {
@@ -171,18 +193,10 @@ pub type LabelRow<L: Key + Ordered + Copy + Owned> { table: read LabelTable<L>, 
 pub fn LabelRow.label(self) -> read L { @table.labels[@at] }
 
 // Returns the weight of the paths that end in the label.
-pub fn LabelRow.self_weight(self) -> Weight {
-  claim result == @table.tree.weight_of_set(@table.tree.paths_ending_in(@label()))
-
-  @table.self_weights[@at]
-}
+pub fn LabelRow.self_weight(self) -> Weight { @table.self_weights[@at] }
 
 // Returns the weight of the paths that have the label. Each counts once, even if the label recurs.
-pub fn LabelRow.total(self) -> Weight {
-  claim result == @table.tree.weight_of_set(@table.tree.paths_with(@label()))
-
-  @table.totals[@at]
-}
+pub fn LabelRow.total(self) -> Weight { @table.totals[@at] }
 
 // What comes straight before a row's label on some path. It borrows the table.
 pub data Caller<L: Key + Ordered + Copy + Owned> {
@@ -205,18 +219,19 @@ pub data Callee<L: Key + Ordered + Copy + Owned> {
 // Lists each caller once, by largest total. Ties put the root first, and then go by label. The
 // shares add up to the row's total.
 pub fn LabelRow.callers(self) -> List<Caller<L>> {
-  spec tree = @table.tree
-  claim every caller: L? {
-    (any entry in result { entry.label == caller })
-      == tree.paths_with_call(caller, @label()).has(true)
+  claim every weighed in @table.calls {
+    if weighed.call.callee == @at {
+      any entry in result { @table.is_caller(entry, weighed) }
+    }
+  }
+
+  claim every entry in result {
+    any weighed in @table.calls {
+      weighed.call.callee == @at and @table.is_caller(entry, weighed)
+    }
   }
 
   claim result.all_distinct(entry => entry.label)
-  claim every entry in result {
-    entry.total == tree.weight_of_set(tree.paths_with_call(entry.label, @label()))
-      and entry.share == tree.weight_of_set(tree.paths_entering(entry.label, @label()))
-  }
-
   claim every at in 1..result.size {
     (a, b) = (result[at - 1], result[at])
     if a.total != b.total {
@@ -229,14 +244,7 @@ pub fn LabelRow.callers(self) -> List<Caller<L>> {
   claim result.sum(entry => entry.share) == @total()
 
   calls = @calls_to()
-  prove every caller: L? {
-    tree.paths_with_call(caller, @label()).has(true)
-      == any weighed in calls { tree.label_in(weighed.call.caller) == caller }
-  } by {
-    calls_of_paths(tree, @table.calls, caller, @label())
-  }
-
-  proof callers_split_total(tree, @table.calls, calls, @at)
+  prove calls.all_distinct(weighed => weighed.call.caller else -1)
   calls.map(weighed => Caller<L> {
     label: if weighed.call.caller is some(row) { @table.labels[row] } else { none },
     total: weighed.total,
@@ -247,18 +255,19 @@ pub fn LabelRow.callers(self) -> List<Caller<L>> {
 // Lists each callee once, by largest total, with ties by label. The shares and the row's self
 // weight add up to its total.
 pub fn LabelRow.callees(self) -> List<Callee<L>> {
-  spec tree = @table.tree
-  claim every callee: L {
-    (any entry in result { entry.label == callee })
-      == tree.paths_with_call(@label(), callee).has(true)
+  claim every weighed in @table.calls {
+    if weighed.call.caller == @at {
+      any entry in result { @table.is_callee(entry, weighed) }
+    }
+  }
+
+  claim every entry in result {
+    any weighed in @table.calls {
+      weighed.call.caller == @at and @table.is_callee(entry, weighed)
+    }
   }
 
   claim result.all_distinct(entry => entry.label)
-  claim every entry in result {
-    entry.total == tree.weight_of_set(tree.paths_with_call(@label(), entry.label))
-      and entry.share == tree.weight_of_set(tree.paths_leaving(@label(), entry.label))
-  }
-
   claim every at in 1..result.size {
     (a, b) = (result[at - 1], result[at])
     if a.total != b.total { a.total > b.total } else { a.label < b.label }
@@ -267,19 +276,62 @@ pub fn LabelRow.callees(self) -> List<Callee<L>> {
   claim @self_weight() + result.sum(entry => entry.share) == @total()
 
   calls = @calls_from()
-  prove every callee: L {
-    tree.paths_with_call(@label(), callee).has(true)
-      == any weighed in calls { @table.labels[weighed.call.callee] == callee }
-  } by {
-    calls_of_paths(tree, @table.calls, @label(), callee)
-  }
-
-  proof callees_split_total(tree, @table.calls, calls, @at)
+  prove calls.all_distinct(weighed => weighed.call.callee)
   calls.map(weighed => Callee<L> {
     label: @table.labels[weighed.call.callee],
     total: weighed.total,
     share: weighed.callee_share,
   })
+}
+
+// These say that an entry shows one end of a call.
+spec fn LabelTable.is_caller(self, entry: Caller<L>, weighed: WeighedCall) -> Bool {
+  entry.total == weighed.total
+    and entry.share == weighed.caller_share
+    and if weighed.call.caller is some(row) {
+      row < @labels.size and entry.label == @labels[row]
+    } else {
+      entry.label is none
+    }
+}
+
+spec fn LabelTable.is_callee(self, entry: Callee<L>, weighed: WeighedCall) -> Bool {
+  entry.total == weighed.total
+    and entry.share == weighed.callee_share
+    and weighed.call.callee < @labels.size
+    and entry.label == @labels[weighed.call.callee]
+}
+
+// In a tree's own table, a row shows the weights of its label's paths, and the calls on them.
+pub proof fn row_shows_paths<L: Key + Ordered + Copy + Owned>(tree: Tree<L>, row: LabelRow<L>) {
+  require row.table.is_table_of(tree)
+
+  spec label = row.label()
+  claim row.self_weight() == tree.weight_of_set(tree.paths_ending_in(label))
+  claim row.total() == tree.weight_of_set(tree.paths_with(label))
+  claim every caller: L? {
+    (any entry in row.callers() { entry.label == caller })
+      == tree.paths_with_call(caller, label).has(true)
+  } by {
+    calls_of_paths(tree, row.table.calls, caller, label)
+  }
+
+  claim every entry in row.callers() {
+    entry.total == tree.weight_of_set(tree.paths_with_call(entry.label, label))
+      and entry.share == tree.weight_of_set(tree.paths_entering(entry.label, label))
+  }
+
+  claim every callee: L {
+    (any entry in row.callees() { entry.label == callee })
+      == tree.paths_with_call(label, callee).has(true)
+  } by {
+    calls_of_paths(tree, row.table.calls, label, callee)
+  }
+
+  claim every entry in row.callees() {
+    entry.total == tree.weight_of_set(tree.paths_with_call(label, entry.label))
+      and entry.share == tree.weight_of_set(tree.paths_leaving(label, entry.label))
+  }
 }
 
 // These return the calls that `callers` and `callees` show, in order.
@@ -290,6 +342,7 @@ fn LabelRow.calls_to(self) -> List<WeighedCall> {
   }
 
   claim result.all_distinct(weighed => weighed.call)
+  claim result.sum(weighed => weighed.caller_share) == @total()
   claim every at in 1..result.size {
     (a, b) = (result[at - 1], result[at])
     a.total > b.total or (a.total == b.total and (a.call.caller else -1) <= (b.call.caller else -1))
@@ -307,6 +360,7 @@ fn LabelRow.calls_from(self) -> List<WeighedCall> {
   }
 
   claim result.all_distinct(weighed => weighed.call)
+  claim @self_weight() + result.sum(weighed => weighed.callee_share) == @total()
   claim every at in 1..result.size {
     (a, b) = (result[at - 1], result[at])
     a.total > b.total or (a.total == b.total and a.call.callee <= b.call.callee)

@@ -133,6 +133,7 @@ fn call_everything<L: Key + Ordered + Copy + Owned>(inputs: Inputs<L>) {
   _ = tree.pruned_where(node => picked.has(node.path()))
 
   table = tree.label_table()
+  proof if table.find(label) is some(row) { calltree.row_shows_paths(tree, row) }
   _ = table.find(label)
   _ = table.compare(other.label_table())
     .map(((_, change)) => (change.self_change(), change.total_change()))

@@ -87,6 +87,29 @@ proof fn one_last_callee<L: Key + Ordered + Copy + Owned>(path: [L], label: L) {
   }
 }
 
+proof fn shares_split_total<L: Key + Ordered + Copy + Owned>(
+  tree: Tree<L>,
+  calls: [WeighedCall],
+  calls_to: [List<Size>],
+  calls_from: [List<Size>],
+  row: Size,
+) {
+  spec labels = tree.shape.all_labels()
+
+  require tree.has_calls(calls), row < labels.size
+  require are_positions(calls_to, calls.map(weighed => some(weighed.call.callee)), labels.size)
+  require are_positions(calls_from, calls.map(weighed => weighed.call.caller), labels.size)
+
+  spec total = tree.weight_of_set(tree.paths_with(labels[row]))
+  claim sum_at(calls.map(weighed => weighed.caller_share), calls_to[row]) == total
+  claim tree.weight_of_set(tree.paths_ending_in(labels[row]))
+      + sum_at(calls.map(weighed => weighed.callee_share), calls_from[row])
+    == total
+
+  callers_split_total(tree, calls, calls_to[row].map(at => calls[at]), row)
+  callees_split_total(tree, calls, calls_from[row].map(at => calls[at]), row)
+}
+
 // `listed` has the calls to a row's label, out of `calls`, which are all of the tree's.
 proof fn callers_split_total<L: Key + Ordered + Copy + Owned>(
   tree: Tree<L>,

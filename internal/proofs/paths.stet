@@ -17,7 +17,7 @@ spec fn uses_every_label(steps: [Step], label_count: Int) -> Bool {
   }
 }
 
-spec fn is_ascending<L: Key + Ordered + Copy + Owned>(labels: [L]) -> Bool {
+pub spec fn is_ascending<L: Key + Ordered + Copy + Owned>(labels: [L]) -> Bool {
   every later in 0..labels.size {
     every earlier in 0..later { labels[earlier] < labels[later] }
   }
