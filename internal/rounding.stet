@@ -42,6 +42,20 @@ pub fn Fraction.nearest(self, weight: Weight) -> Weight? {
   Weight(try weight.mul_div(@numerator, @denominator, :half_up))
 }
 
+// The weight's exact scaled value is at most the largest Int, so it can be rounded either way.
+pub fn Fraction.fits(self, weight: Weight) -> Bool {
+  i128(weight) * @numerator <= i128(Int.max_value()) * @denominator
+}
+
+// Scales a total, one part of which is already rounded. It goes to the nearest whole number, unless
+// that would leave the rest of it a whole unit or more from its exact value.
+pub fn Fraction.round_total(self, total: Weight, part: Weight, rounded_part: Weight) -> Weight {
+  proved require part <= total and @fits(total) and @is_close(part, rounded_part)
+
+  rest = total - part
+  rounded_part + (@round(total) - rounded_part).clamp(@floor(rest), @ceiling(rest))
+}
+
 // Scales each part, and rounds it up or down so that they add up to `total`. That has to be their
 // scaled sum, rounded either way. Those with the largest remainders go up, and in a tie the earlier
 // ones. So each goes to its nearest whole number if those add up.
@@ -74,6 +88,34 @@ pub fn Fraction.apportion(self, parts: [Weight], total: Weight) -> List<Weight> 
 
   proof largest_are_fair(self, parts, floors, remainders, order, spare, shares)
   shares
+}
+
+// Apportions each total among the parts that its group lists. A part that's in no group gets 0.
+pub fn Fraction.apportion_groups(
+  self,
+  parts: [Weight],
+  groups: [List<Size>],
+  totals: [Weight],
+) -> List<Weight> {
+  var shares = List<Weight>.filled(parts.size, 0)
+  for number, group in groups {
+    for i, share in @apportion(group.map(at => parts[at]), totals[number]) {
+      shares[group[i]] = share
+    }
+  }
+
+  shares
+}
+
+// This is `nearest`, for a weight that's known to fit.
+pub fn Fraction.round(self, weight: Weight) -> Weight {
+  proved require @fits(weight)
+
+  @nearest(weight) else panic("the weight fits")
+}
+
+fn Fraction.ceiling(self, weight: Weight) -> Weight {
+  @floor(weight) + if @remainder(weight) > 0 { 1 } else { 0 }
 }
 
 fn Fraction.floor(self, weight: Weight) -> Weight {

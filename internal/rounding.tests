@@ -28,3 +28,20 @@ test "the shares add up to a total that was rounded either way" (
     expect (shares[at] * fraction.denominator - part * numerator).abs() < fraction.denominator
   }
 }
+
+expect tenth.fits(Int.max_value())
+  and Fraction { numerator: 7, denominator: 7 }.fits(Int.max_value())
+
+// This comes to the largest Int and a third.
+expect not Fraction { numerator: 11, denominator: 3 }.fits(2515465100960393402)
+
+test "a total goes to the nearest, unless the rest of it would then be a unit out" {
+  expect tenth.round_total(14, 5, 1) == 1 and tenth.round_total(15, 4, 0) == 2
+
+  // The nearest would leave 0 for a rest of 1.1, and 2 for a rest of 1.
+  expect tenth.round_total(14, 3, 1) == 2 and tenth.round_total(16, 6, 0) == 1
+}
+
+test "each group shares out its own total, and a tie goes to the part that it lists first" {
+  expect half.apportion_groups([1, 1, 1, 1, 9], [[2, 0], [], [1, 3]], [1, 0, 1]) == [0, 1, 1, 0, 0]
+}
