@@ -7,7 +7,7 @@ pub module
 
 must terminate
 
-part builder, calls, compare, label_table, recorder, reshape, scale, tally, walk
+part builder, calls, compare, label_table, recorder, reshape, scale, scale_table, tally, walk
 part proofs/calling, proofs/pruning, proofs/reshaping, proofs/scaling, proofs/shares
 part proofs/tallying, proofs/weights
 

@@ -4,7 +4,7 @@ part of calltree
 
 pub type ScaleError =
   | zero_denominator
-  | too_heavy  // The scaled grand total would be more than the largest Int.
+  | too_heavy  // A scaled total would be more than the largest Int.
 
 ScaleError is Shown {
   fn text(self) -> Text {
@@ -17,7 +17,8 @@ ScaleError is Shown {
 
 // Returns a tree with the same paths, and each self weight and total times the fraction. They're
 // rounded to the nearest whole number, with a half going up, unless the totals then wouldn't add
-// up. In that case some round the other way, though never the grand total.
+// up. In that case some round the other way, though never the grand total. To get rows by
+// label, scale the tree's table instead, since this tree's table can be far out.
 pub fn Tree.scaled(self, numerator: Weight, denominator: Weight) -> Tree<L> fails ScaleError {
   claim fails
     == (denominator == 0 or 2 * @total() * numerator >= (2 * Int.max_value() + 1) * denominator)

@@ -4,17 +4,17 @@ import ./model { Label, Link, Model, Sample, expected_label_rows, model_of, tree
 const most = Int.max_value()
 
 // A path's labels are separated by spaces.
-fn parsed(paths: [(Str, Weight)]) -> Tree<Text> {
+pub fn parsed(paths: [(Str, Weight)]) -> Tree<Text> {
   Tree<Text>.of_paths(paths.map(((path, weight)) => (path.words().map(word => copy word), weight)))
 }
 
 // Shows each row as "label (self weight, total)".
-fn shown(table: LabelTable<Text>) -> List<Text> {
+pub fn shown(table: LabelTable<Text>) -> List<Text> {
   table.rows().map(row => "{row.label()} ({row.self_weight()}, {row.total()})")
 }
 
 // Shows a row as "callers > callees", with each as "label total/share".
-fn calls(table: LabelTable<Text>, label: Text) -> Text {
+pub fn calls(table: LabelTable<Text>, label: Text) -> Text {
   row = table.find(label) else return "no row"
   callers =
     row.callers().map(caller => "{caller.label else "(root)"} {caller.total}/{caller.share}")
@@ -22,7 +22,7 @@ fn calls(table: LabelTable<Text>, label: Text) -> Text {
   "{callers.join(", ")} >{callees.join(",")}"
 }
 
-fn ranking(table: LabelTable<Text>, order: RowOrder) -> Text {
+pub fn ranking(table: LabelTable<Text>, order: RowOrder) -> Text {
   table.rows(order).map(row => copy row.label()).join(" ")
 }
 

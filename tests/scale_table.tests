@@ -1,15 +1,8 @@
-import calltree { LabelTable, Tree, Weight }
+import calltree { LabelTable, RowOrder, Tree, Weight }
+import ./label_table { calls, parsed, ranking, shown }
 import ./model { Link, Sample, Table, read_table, tree_of }
 
-// This is how README.md says to get the rows for another run length or unit.
-fn scaled_table<L: Key + Ordered + Copy + Owned>(
-  tree: Tree<L>,
-  numerator: Weight,
-  denominator: Weight,
-) -> LabelTable<L> {
-  tree.scaled(numerator, denominator).label_table()
-}
-
+const most = Int.max_value()
 const shared_work: List<Text> = ["alloc", "lock", "write"]
 
 // Each handler gives the same weight to each label of the shared work.
@@ -19,11 +12,119 @@ fn run(handlers: Size, weight: Weight) -> Tree<Text> {
 }
 
 test "a run that's three times as long shows no change once it's scaled" {
-  changes = run(300, 1).label_table().compare(scaled_table(run(900, 1), 1, 3))
-  expect changes
+  scaled = run(900, 1).label_table().scaled(1, 3)
+  expect run(300, 1)
+      .label_table()
+      .compare(scaled)
       .filter(((label, _)) => shared_work.has(label))
       .map(((label, change)) => (label, change.self_change(), change.total_change()))
     == [("alloc", 0, 0), ("lock", 0, 0), ("write", 0, 0)]
+  expect scaled.rows().size == 903
+  for row in scaled.rows() {
+    expect (row.self_weight(), row.total())
+      == if shared_work.has(row.label()) { (300, 300) } else { (0, 1) }
+  }
+
+  shares = (try scaled.find("alloc")).callers().map(caller => caller.share)
+  expect shares.size == 900
+    and shares.count(share => share == 1) == 300
+    and shares.count(share => share == 0) == 600
+}
+
+test "a scaled tree's table still adds up the rounding of its nodes" {
+  expect shown(run(900, 1).scaled(1, 3).label_table()).filter(row => not row.starts_with("h"))
+    == ["alloc (900, 900)", "lock (0, 0)", "write (0, 0)"]
+}
+
+test "a larger unit keeps the weight of many small nodes" {
+  scaled = run(1000, 400_000).label_table().scaled(1, 1_000_000)
+  expect scaled.rows().size == 1003
+  for row in scaled.rows() {
+    expect (row.self_weight(), row.total())
+      == if shared_work.has(row.label()) { (400, 400) } else { (0, 1) }
+  }
+}
+
+fn recursion() -> LabelTable<Text> {
+  parsed([("", 3), ("eval", 15), ("eval apply eval alloc", 30)]).label_table()
+}
+
+// Shows the root's self weight, and then each row with its callers and callees.
+fn in_full(table: LabelTable<Text>) -> List<Text> {
+  rows = table.rows()
+    .map(row => "{row.label()} ({row.self_weight()}, {row.total()}): {calls(table, row.label())}")
+  ["{table.root_self_weight}"] + rows
+}
+
+test "callers and callees are scaled too, and a scaled table scales again" {
+  factor = Weight(each(1, 2))
+  scaled = recursion().scaled(2 * factor, 3 * factor)
+  expect in_full(scaled) == [
+    "2",
+    "alloc (20, 20): eval 20/20 >",
+    "apply (0, 20): eval 20/20 > eval 20/20",
+    "eval (10, 30): (root) 30/30, apply 20/0 > alloc 20/20, apply 20/0",
+  ]
+  expect in_full(scaled.scaled(3, 2)) == in_full(recursion())
+}
+
+test "a half rounds up, and a tie goes to the root and then by label" {
+  expect shown(parsed([("a", 5)]).label_table().scaled(1, 2)) == ["a (3, 3)"]
+  expect shown(parsed([("a", 1), ("b", 1), ("c", 1)]).label_table().scaled(4, 3))
+    == ["a (2, 2)", "b (1, 1)", "c (1, 1)"]
+  expect in_full(parsed([("", 1), ("a", 1)]).label_table().scaled(1, 2))
+    == ["1", "a (0, 0): (root) 1/0 >"]
+}
+
+test "the order follows the new numbers" {
+  table = parsed([("a", 29), ("b", 31)]).label_table()
+  expect shown(table.scaled(1, 10)) == ["a (3, 3)", "b (3, 3)"]
+  order = each(RowOrder.by_total, RowOrder.by_self_weight)
+  expect ranking(table, order) == "b a" and ranking(table.scaled(1, 10), order) == "a b"
+
+  called = parsed([("a x", 29), ("b x", 31), ("x a", 29), ("x b", 31)]).label_table()
+  expect calls(called, "x") == "(root) 60/60, b 31/31, a 29/29 > b 31/31, a 29/29"
+  expect calls(called.scaled(1, 10), "x") == "(root) 6/6, a 3/3, b 3/3 > a 3/3, b 3/3"
+}
+
+test "one changes nothing, and zero keeps the rows, callers and callees" {
+  expect in_full(recursion().scaled(7, 7)) == in_full(recursion())
+  expect in_full(recursion().scaled(0, 1)) == [
+    "0",
+    "alloc (0, 0): eval 0/0 >",
+    "apply (0, 0): eval 0/0 > eval 0/0",
+    "eval (0, 0): (root) 0/0, apply 0/0 > alloc 0/0, apply 0/0",
+  ]
+}
+
+test "a denominator of 0 is refused" {
+  numerator = Weight(each(0, 1, most))
+  for table in [recursion(), parsed([]).label_table(), parsed([("a", most)]).label_table()] {
+    expect table.scaled(numerator, 0) fails :zero_denominator
+  }
+}
+
+test "the largest weight scales exactly" {
+  table = parsed([("a", most)]).label_table()
+  expect shown(table.scaled(most, most)) == ["a ({most}, {most})"]
+  expect shown(table.scaled(2, 3)) == ["a (6148914691236517205, 6148914691236517205)"]
+  expect table.scaled(2, 1) fails :too_heavy
+}
+
+test "it's the exact grand total that has to fit" {
+  // This comes to the largest weight and a third.
+  tree = parsed([(each("a", ""), 2515465100960393402)])
+  expect tree.label_table().scaled(11, 3) fails :too_heavy
+  expect tree.scaled(11, 3).total() == most
+}
+
+test "a total can end up above the grand total, and then it has to fit too" {
+  // `a` has the largest self weight, which rounds up, and its callee's share is exactly 1.
+  table = parsed([("a", 4), ("a b", 3), ("a b c", 3), ("a b d", 3), ("a b e", 1)]).label_table()
+  scaled = table.scaled(1, 10)
+  expect shown(scaled) == ["a (1, 2)", "b (0, 1)", "c (0, 0)", "d (0, 0)", "e (0, 0)"]
+  expect shown(scaled.scaled(most, 2))[0] == "a ({most / 2 + 1}, {most})"
+  expect scaled.scaled(most, 1) fails :too_heavy
 }
 
 // Lists every number in a table, each under a name that says where it is.
@@ -69,7 +170,7 @@ test "no number is a whole unit from its exact value, and they still add up" (
   below: u8,
 ) {
   (tree, denominator) = (tree_of(samples), Weight(Int(below) + 1))
-  scaled = read_table(scaled_table(tree, numerator, denominator))
+  scaled = read_table(tree.label_table().scaled(numerator, denominator))
   check_is_close(read_table(tree.label_table()), scaled, numerator, denominator)
   check_adds_up(scaled)
   expect scaled.grand_total() == model.nearest(tree.total(), numerator, denominator)
