@@ -54,8 +54,10 @@ fn outcomes<L: Key + Ordered + Copy + Owned>(
     total: change.total_change(),
   })
 
+  tables = [tree.label_table(), tree.label_table().scaled(2, 7)]
   trees.flat_map(made => Order.all.map(order => numbered_rows(names, made, order)))
-    + [changes, table_rows(names, tree.label_table(), other.label_table())]
+    + [changes]
+    + tables.map(table => table_rows(names, table, other.label_table()))
 }
 
 // Flattens all that a table says into Rows. A caller's or a callee's has its share and its total.

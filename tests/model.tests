@@ -112,26 +112,29 @@ pub fn nearest(weight: Int, numerator: Int, denominator: Int) -> i128 {
   (i128(weight) * numerator + denominator / 2) / denominator
 }
 
-// Starts from the nearest numbers. While a node's parts don't add up to its total, it moves the one
-// that's furthest out in that direction.
+// Starts from the nearest numbers. While they don't add up to the total, it moves the one that's
+// furthest out in that direction.
+fn split(parts: [Int], total: Int, numerator: Int, denominator: Int) -> List<Int> {
+  var shares = parts.map(part => Int(nearest(part, numerator, denominator)))
+  loop {
+    excess = shares.sum(share => i128(share)) - total
+    if excess == 0 { return shares }
+    errors = List.filled_by(parts.size, i => {
+      (i128(shares[i]) * denominator - i128(parts[i]) * numerator, i)
+    })
+
+    (_, furthest) = errors.sorted()[if excess > 0 { parts.size - 1 } else { 0 }]
+    shares[furthest] -= Int(excess.sign())
+  }
+}
+
 pub fn scaled_rows(model: Model, numerator: Int, denominator: Int) -> List<Row> {
   source = expected_rows(model)
   var scaled = nearest_rows(model, numerator, denominator)
   for at, row in source {
     children = child_rows(source, row.path)
     parts = [row.self_weight] + children.map(child => source[child].total)
-    var shares = [scaled[at].self_weight] + children.map(child => scaled[child].total)
-    loop {
-      excess = shares.sum(share => i128(share)) - scaled[at].total
-      if excess == 0 { break }
-      errors = List.filled_by(parts.size, i => {
-        (i128(shares[i]) * denominator - i128(parts[i]) * numerator, i)
-      })
-
-      (_, furthest) = errors.sorted()[if excess > 0 { parts.size - 1 } else { 0 }]
-      shares[furthest] -= Int(excess.sign())
-    }
-
+    shares = split(parts, scaled[at].total, numerator, denominator)
     scaled[at].self_weight = shares[0]
     for i, child in children { scaled[child].total = shares[i + 1] }
   }
@@ -221,6 +224,10 @@ fn expected_links(model: Model, neighbors: fn([Int]) -> (List<Int?>, List<Int?>)
     share: found.sum((((_, chosen), weight)) => if chosen.has(label) { weight } else { 0 }),
   })
 
+  in_order(links)
+}
+
+fn in_order(links: [Link]) -> List<Link> {
   links.sorted_by(link => (-link.total, link.label is not none, link.label else 0))
 }
 
@@ -240,6 +247,42 @@ pub data TableRow {
 }
 
 pub fn Table.grand_total(self) -> Int { @root_self_weight + @rows.sum(row => row.self_weight) }
+
+// Scales a table from only what a caller can read of it.
+pub fn scaled_table(table: Table, numerator: Int, denominator: Int) -> Table {
+  self_weights = split(
+    [table.root_self_weight] + table.rows.map(row => row.self_weight),
+    Int(nearest(table.grand_total(), numerator, denominator)),
+    numerator,
+    denominator,
+  )
+
+  rows = List.filled_by(table.rows.size, at => {
+    (row, self_weight) = (table.rows[at], self_weights[at + 1])
+    var total = Int(nearest(row.total, numerator, denominator))
+    error = i128(total - self_weight) * denominator - i128(row.total - row.self_weight) * numerator
+    if error.abs() >= denominator { total -= Int(error.sign()) }
+    TableRow {
+      label: row.label,
+      self_weight,
+      total,
+      callers: scaled_links(row.callers, total, numerator, denominator),
+      callees: scaled_links(row.callees, total - self_weight, numerator, denominator),
+    }
+  })
+
+  Table { root_self_weight: self_weights[0], rows }
+}
+
+fn scaled_links(links: [Link], total: Int, numerator: Int, denominator: Int) -> List<Link> {
+  by_label = links.sorted_by(link => (link.label is not none, link.label else 0))
+  shares = split(by_label.map(link => link.share), total, numerator, denominator)
+  in_order(List.filled_by(links.size, at => Link {
+    label: by_label[at].label,
+    total: Int(nearest(by_label[at].total, numerator, denominator)),
+    share: shares[at],
+  }))
+}
 
 // Returns what a caller finds by reading every row.
 pub fn read_table(table: LabelTable<Int>) -> Table {

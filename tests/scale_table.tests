@@ -1,6 +1,6 @@
 import calltree { LabelTable, RowOrder, Tree, Weight }
 import ./label_table { calls, parsed, ranking, shown }
-import ./model { Link, Sample, Table, read_table, tree_of }
+import ./model { Sample, Table, read_table, tree_of }
 
 const most = Int.max_value()
 const shared_work: List<Text> = ["alloc", "lock", "write"]
@@ -164,14 +164,73 @@ fn check_adds_up(table: Table) {
   }
 }
 
+// Returns the scaled table, or none if the call was right to fail.
+pub fn check_table_scaling(
+  table: LabelTable<Int>,
+  numerator: Weight,
+  denominator: Weight,
+) -> LabelTable<Int>? {
+  if denominator == 0 {
+    expect table.scaled(numerator, denominator) fails :zero_denominator
+    return none
+  }
+
+  before = read_table(table)
+  totals = [before.grand_total()] + before.rows.map(row => row.total)
+  if totals.any(total => i128(total) * numerator > i128(most) * denominator) {
+    expect table.scaled(numerator, denominator) fails :too_heavy
+    return none
+  }
+
+  scaled = table.scaled(numerator, denominator)
+  after = read_table(scaled)
+  check_is_close(before, after, numerator, denominator)
+  check_adds_up(after)
+  expect after.grand_total() == model.nearest(before.grand_total(), numerator, denominator)
+  expect after == model.scaled_table(before, numerator, denominator)
+  scaled
+}
+
 test "no number is a whole unit from its exact value, and they still add up" (
   samples: List<Sample>,
   numerator: u8,
-  below: u8,
+  denominator: u8,
 ) {
-  (tree, denominator) = (tree_of(samples), Weight(Int(below) + 1))
-  scaled = read_table(tree.label_table().scaled(numerator, denominator))
-  check_is_close(read_table(tree.label_table()), scaled, numerator, denominator)
-  check_adds_up(scaled)
-  expect scaled.grand_total() == model.nearest(tree.total(), numerator, denominator)
+  _ = check_table_scaling(tree_of(samples).label_table(), numerator, denominator)
+}
+
+test "a table can be scaled again and again, by fractions of any size" (
+  samples: List<Sample>,
+  fractions: List<(Weight, Weight)>,
+) {
+  var table = tree_of(samples).label_table().scaled(1, each(1, 7, 100))
+  for (numerator, denominator) in fractions {
+    if check_table_scaling(table, numerator, denominator) is some(scaled) { table = scaled }
+  }
+}
+
+test "only the fraction's value matters" (samples: List<Sample>, extra: u32) {
+  (numerator, denominator) = (Weight(each(1, 5)), Weight(each(2, 3, 100)))
+  (table, factor) = (tree_of(samples).label_table(), Int(extra) + 1)
+  expect read_table(table.scaled(numerator, denominator))
+    == read_table(table.scaled(numerator * factor, denominator * factor))
+}
+
+test "a tie between shares goes by label, whichever tree the table came from" {
+  paths: List<(Str, Weight)> = [
+    ("p a x", 1),
+    ("p b x", 1),
+    ("p y c", 1),
+    ("p y d", 1),
+    ("b", 0),
+    ("y", 0),
+  ]
+
+  // These add nothing to the table, but they bring two of its calls nearer to the root.
+  (table, twin) =
+    (parsed(paths).label_table(), parsed(paths + [("b x", 0), ("y d", 0)]).label_table())
+  expect in_full(twin) == in_full(table)
+  expect in_full(twin.scaled(1, 2)) == in_full(table.scaled(1, 2))
+  expect calls(twin.scaled(1, 2), "x") == "a 1/1, b 1/0 >"
+  expect calls(twin.scaled(1, 2), "y") == "p 1/1, (root) 0/0 > c 1/1, d 1/0"
 }

@@ -6,6 +6,7 @@ import random
 import ./label_table { check_table }
 import ./model { Model, expected_rows, rewritten_rows, rows }
 import ./scale { check_scaling }
+import ./scale_table { check_table_scaling }
 
 // Paths are drawn from `labels` labels, and weights from 0 to `heaviest`.
 table Kind | paths: Size | longest: Size | labels: Int | heaviest: Int {
@@ -137,4 +138,14 @@ test "scaling agrees with the model" (seed: u64) {
   // Small terms make ties, and large ones make products that don't fit in an Int.
   largest = try rng.choice([7, 5000, Int.max_value()])
   check_scaling(paths, Weight(rng.between(1, largest)), Weight(rng.between(1, largest)))
+}
+
+test "scaling a table agrees with the model, and so does scaling it again" (seed: u64) {
+  var rng = random.new(seed)
+  var table = Tree<Int>.of_paths(draw(each(Kind.all), edit rng)).label_table()
+  for _ in 0..2 {
+    largest = try rng.choice([7, 5000, Int.max_value()])
+    (numerator, denominator) = (Weight(rng.between(1, largest)), Weight(rng.between(1, largest)))
+    if check_table_scaling(table, numerator, denominator) is some(scaled) { table = scaled }
+  }
 }
