@@ -33,6 +33,24 @@ pub spec fn Fraction.is_fair(self, parts: [Int], shares: [Int]) -> Bool {
     }
 }
 
+// The total is close, and so is the rest of it. It's the nearest whole number if that's true of it.
+pub spec fn Fraction.is_total_around(
+  self,
+  total: Int,
+  part: Int,
+  rounded_part: Int,
+  rounded: Int,
+) -> Bool {
+  @is_close(total, rounded)
+    and rounded >= rounded_part
+    and @is_close(total - part, rounded - rounded_part)
+    and every other in rounded - 1..rounded + 2 {
+      if @is_nearest(total, other) and @is_close(total - part, other - rounded_part) {
+        other == rounded
+      }
+    }
+}
+
 // Scales a weight to the nearest whole number, with a half going up. Returns none if that doesn't
 // fit in an Int.
 pub fn Fraction.nearest(self, weight: Weight) -> Weight? {
@@ -44,6 +62,8 @@ pub fn Fraction.nearest(self, weight: Weight) -> Weight? {
 
 // The weight's exact scaled value is at most the largest Int, so it can be rounded either way.
 pub fn Fraction.fits(self, weight: Weight) -> Bool {
+  claim result == (@error(weight, Int.max_value()) >= 0)
+
   i128(weight) * @numerator <= i128(Int.max_value()) * @denominator
 }
 
@@ -51,6 +71,8 @@ pub fn Fraction.fits(self, weight: Weight) -> Bool {
 // that would leave the rest of it a whole unit or more from its exact value.
 pub fn Fraction.round_total(self, total: Weight, part: Weight, rounded_part: Weight) -> Weight {
   proved require part <= total and @fits(total) and @is_close(part, rounded_part)
+  claim never panics
+  claim @is_total_around(total, part, rounded_part, result)
 
   rest = total - part
   rounded_part + (@round(total) - rounded_part).clamp(@floor(rest), @ceiling(rest))
@@ -97,19 +119,76 @@ pub fn Fraction.apportion_groups(
   groups: [List<Size>],
   totals: [Weight],
 ) -> List<Weight> {
+  proved require are_groups(groups, parts.size) and totals.size == groups.size
+  proved require every number, group in groups {
+    @is_close(picked(parts, group).sum(), totals[number])
+  }
+
+  claim never panics
+  claim result.size == parts.size
+  claim every number, group in groups {
+    @is_split(picked(parts, group), totals[number], picked(result, group))
+  }
+
   var shares = List<Weight>.filled(parts.size, 0)
   for number, group in groups {
-    for i, share in @apportion(group.map(at => parts[at]), totals[number]) {
-      shares[group[i]] = share
+    invariant shares.size == parts.size
+    invariant every done in 0..number {
+      @is_split(picked(parts, groups[done]), totals[done], picked(shares, groups[done]))
     }
+
+    spec before = shares
+    own_parts = group.map(at => parts[at])
+    prove own_parts == picked(parts, group)
+    own_shares = @apportion(own_parts, totals[number])
+    put_at(edit shares, group, own_shares)
+    prove every done in 0..number { picked(shares, groups[done]) == picked(before, groups[done]) }
   }
 
   shares
 }
 
+// The shares are fair, and add up to the total.
+pub spec fn Fraction.is_split(self, parts: [Int], total: Int, shares: [Int]) -> Bool {
+  shares.sum() == total and @is_fair(parts, shares)
+}
+
+// The groups list positions below `count`, and none of them twice.
+pub spec fn are_groups(groups: [List<Size>], count: Int) -> Bool {
+  every number, group in groups {
+    group.all_distinct(at => at) and every at in group {
+      at < count and every other in 0..groups.size { other == number or not groups[other].has(at) }
+    }
+  }
+}
+
+pub spec fn picked(weights: [Int], positions: [Int]) -> [Int] {
+  positions.map(at => weights.get(at) else 0)
+}
+
+fn put_at(edit weights: List<Weight>, positions: [Size], values: [Weight]) {
+  proved require positions.size == values.size and positions.all_distinct(at => at)
+  proved require every at in positions { at < weights.size }
+  claim never panics
+  claim weights.size == old weights.size and picked(weights, positions) == values
+  claim every at in 0..weights.size { positions.has(at) or weights[at] == (old weights)[at] }
+
+  for i, at in positions {
+    invariant weights.size == old weights.size
+    invariant every done in 0..i { weights[positions[done]] == values[done] }
+    invariant every other in 0..weights.size {
+      positions.has(other) or weights[other] == (old weights)[other]
+    }
+
+    weights[at] = values[i]
+  }
+}
+
 // This is `nearest`, for a weight that's known to fit.
 pub fn Fraction.round(self, weight: Weight) -> Weight {
   proved require @fits(weight)
+  claim never panics
+  claim @is_nearest(weight, result)
 
   @nearest(weight) else panic("the weight fits")
 }
