@@ -10,7 +10,7 @@ data WeighedCall {
   call: Call,
   total: Weight,
   caller_share: Weight,  // Of the callee's total.
-  callee_share: Weight,  // Of the caller's total.
+  callee_share: Weight,  // Of the caller's total. It's never read if that's the root.
 }
 
 // The caller leads straight to the callee, which is at this position. The root comes before a path.

@@ -9,12 +9,12 @@ must terminate
 
 part builder, calls, compare, label_table, recorder, reshape, scale, scale_table, tally, walk
 part proofs/calling, proofs/pruning, proofs/reshaping, proofs/scaling, proofs/shares
-part proofs/tallying, proofs/weights
+part proofs/table_scaling, proofs/tallying, proofs/weights
 
 import ./internal/ancestors { is_key }
 import ./internal/loops
 import ./internal/paths { PathTable, Shape, root }
-import ./internal/rounding { Fraction }
+import ./internal/rounding { Fraction, picked }
 
 pub type Weight = Int where it >= 0
 

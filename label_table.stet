@@ -18,6 +18,7 @@ pub type LabelTable<L: Key + Ordered + Copy + Owned> {
     and @totals.size == @labels.size
   claim @root_self_weight + @self_weights.sum() <= Int.max_value()
   claim are_calls(@calls, @labels.size)
+  claim every weighed in @calls { weighed.total <= @root_self_weight + @self_weights.sum() }
   claim are_positions(@calls_to, @calls.map(weighed => some(weighed.call.callee)), @labels.size)
   claim are_positions(@calls_from, @calls.map(weighed => weighed.call.caller), @labels.size)
   claim every row, total in @totals {
@@ -27,7 +28,7 @@ pub type LabelTable<L: Key + Ordered + Copy + Owned> {
           + sum_at(@calls.map(weighed => weighed.callee_share), @calls_from[row])
   }
 
-fn LabelTable.grand_total(self) -> Weight { @root_self_weight + @self_weights.sum() }
+spec fn LabelTable.grand_total(self) -> Int { @root_self_weight + @self_weights.sum() }
 
 // The table has the tree's labels and calls, and each of its numbers is the weight of some paths.
 pub spec fn LabelTable.is_table_of(self, tree: Tree<L>) -> Bool {
@@ -51,6 +52,7 @@ spec fn Tree.paths_with(self, label: L) -> List<Bool> { @paths_where(path => pat
 // Pruning, and collapsing loops, can lower a label's total, so make the table before either.
 pub fn Tree.label_table(self) -> LabelTable<L> {
   claim result.is_table_of(self) and result.root_self_weight == @root().self_weight()
+  claim every total in result.totals { total <= @total() }
   claim every label: L {
     result.labels.has(label) == any path in @shape.paths() { path.has(label) }
   } by {

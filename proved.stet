@@ -1,7 +1,9 @@
 // The rules that are about several calls. This file is only here for its proofs, and has no
 // `pub module` line, so the package's users can't import it.
 
-import ./calltree { Builder, Order, Recorder, RowOrder, TooHeavy, Tree, Weight }
+import ./calltree {
+  Builder, LabelTable, Order, Recorder, RowOrder, ScaleError, TooHeavy, Tree, Weight,
+}
 
 type Paths<L> = List<(List<L>, Weight)>
 
@@ -77,10 +79,23 @@ pub fn total_is_what_focus_keeps<L: Key + Ordered + Copy + Owned>(tree: Tree<L>,
   (table.find(label)?.total() else 0) == focus.tree.total()
 }
 
+// In a tree's own table, it's only the grand total that has to fit.
+pub fn scale_table_of<L: Key + Ordered + Copy + Owned>(
+  tree: Tree<L>,
+  numerator: Weight,
+  denominator: Weight,
+) fails ScaleError {
+  claim fails == (denominator == 0 or tree.total() * numerator > Int.max_value() * denominator)
+
+  _ = tree.label_table().scaled(numerator, denominator)
+}
+
 // Any values that a caller could pass.
 pub data Inputs<L: Key + Ordered + Copy + Owned> {
   tree: Tree<L>,
   other: Tree<L>,
+  table: LabelTable<L>,
+  other_table: LabelTable<L>,
   builder: Builder<L>,
   recorder: Recorder<L>,
   paths: Paths<L>,
@@ -134,10 +149,14 @@ fn call_everything<L: Key + Ordered + Copy + Owned>(inputs: Inputs<L>) {
 
   table = tree.label_table()
   proof if table.find(label) is some(row) { calltree.row_shows_paths(tree, row) }
-  _ = table.find(label)
-  _ = table.compare(other.label_table())
+  scale_table_of(tree, number, inputs.denominator) catch _ {}
+
+  // These are any tables, whether a tree made them or they've been scaled.
+  _ = inputs.table.find(label)
+  _ = inputs.table.compare(inputs.other_table)
     .map(((_, change)) => (change.self_change(), change.total_change()))
-  for row in table.rows(inputs.row_order) {
+  _ = inputs.table.scaled(number, inputs.denominator) catch _ {}
+  for row in inputs.table.rows(inputs.row_order) {
     _ = (row.label(), row.self_weight(), row.total(), row.callers(), row.callees())
   }
 

@@ -7,40 +7,37 @@ part of calltree
 // table is no substitute, since its rows add up the rounding of all their nodes.
 pub fn LabelTable.scaled(self, numerator: Weight, denominator: Weight) -> LabelTable<L>
     fails ScaleError {
+  claim never panics
+  claim fails
+    == (denominator == 0 or any total in [@grand_total()] + @totals {
+      total * numerator > Int.max_value() * denominator
+    })
+
+  claim if fails error { (error is :zero_denominator) == (denominator == 0) }
+  claim if succeeds {
+    result.is_scaling_of(self, Fraction { numerator, denominator })
+  }
+
+  // However it's rounded, no row or call comes or goes, and no number is a whole unit out.
+  claim if succeeds {
+    result.is_close_to(self, Fraction { numerator, denominator })
+  }
+
   if denominator == 0 { fail ScaleError.zero_denominator }
   fraction = Fraction { numerator, denominator }
 
   // A row's total can only be above the grand total if the table has been scaled before.
-  if not fraction.fits(@grand_total()) or not @totals.all(total => fraction.fits(total)) {
+  grand_total = @root_self_weight + @self_weights.sum()
+  if not fraction.fits(grand_total) or not @totals.all(total => fraction.fits(total)) {
     fail ScaleError.too_heavy
   }
 
-  var self_weights =
-    fraction.apportion([@root_self_weight] + @self_weights, fraction.round(@grand_total()))
-  root_self_weight = self_weights.remove(0)
-  totals = List<Weight>.filled_by(@totals.size, row => {
-    fraction.round_total(@totals[row], @self_weights[row], self_weights[row])
-  })
-
-  // The calls are in the order that the tree had them, which mustn't decide a tie.
-  calls_to = each_sorted(@calls_to, @calls.map(weighed => weighed.call.caller else -1))
-  calls_from = each_sorted(@calls_from, @calls.map(weighed => Int(weighed.call.callee)))
-  caller_shares =
-    fraction.apportion_groups(@calls.map(weighed => weighed.caller_share), calls_to, totals)
-  callee_shares = fraction.apportion_groups(
-    @calls.map(weighed => weighed.callee_share),
-    calls_from,
-    List<Weight>.filled_by(totals.size, row => totals[row] - self_weights[row]),
-  )
-
-  calls = List.filled_by(@calls.size, at => WeighedCall {
-    call: @calls[at].call,
-    total: fraction.round(@calls[at].total),
-    caller_share: caller_shares[at],
-    callee_share: callee_shares[at],
-  })
-
-  LabelTable {
+  (root_self_weight, self_weights) = @scaled_self_weights(fraction, fraction.round(grand_total))
+  totals = @scaled_totals(fraction, self_weights)
+  (calls_to, caller_shares) = @scaled_caller_shares(fraction, totals)
+  (calls_from, callee_shares) = @scaled_callee_shares(fraction, self_weights, totals)
+  calls = @scaled_calls(fraction, caller_shares, callee_shares)
+  scaled = LabelTable {
     labels: @labels,
     self_weights,
     totals,
@@ -49,9 +46,223 @@ pub fn LabelTable.scaled(self, numerator: Weight, denominator: Weight) -> LabelT
     calls_to,
     calls_from,
   }
+
+  prove scaled.is_scaling_of(self, fraction)
+  proof table_scaling_is_close(scaled, self, fraction)
+  scaled
+}
+
+// Returns the root's self weight, and the rows'.
+fn LabelTable.scaled_self_weights(
+  self,
+  fraction: Fraction,
+  scaled_total: Weight,
+) -> (Weight, List<Weight>) {
+  proved require fraction.is_close(@grand_total(), scaled_total)
+  claim never panics
+  claim result.1.size == @labels.size and result.0 + result.1.sum() == scaled_total
+  claim fraction.is_fair([@root_self_weight] + @self_weights, [result.0] + result.1)
+  claim every row, weight in result.1 { fraction.is_close(@self_weights[row], weight) }
+
+  shares = fraction.apportion([@root_self_weight] + @self_weights, scaled_total)
+  prove [shares[0]] + shares[1..] == shares
+  (shares[0], copy shares[1..])
+}
+
+fn LabelTable.scaled_totals(self, fraction: Fraction, self_weights: [Weight]) -> List<Weight> {
+  proved require self_weights.size == @labels.size
+  proved require every row, total in @totals {
+    fraction.fits(total) and fraction.is_close(@self_weights[row], self_weights[row])
+  }
+
+  claim never panics
+  claim result.size == @labels.size
+  claim every row, total in result {
+    fraction.is_total_around(@totals[row], @self_weights[row], self_weights[row], total)
+  }
+
+  List<Weight>.filled_by(@totals.size, row => {
+    fraction.round_total(@totals[row], @self_weights[row], self_weights[row])
+  })
+}
+
+// Returns each row's calls in the order of their callers, and each call's share. The table has them
+// in the order that its tree did, which mustn't decide a tie.
+fn LabelTable.scaled_caller_shares(
+  self,
+  fraction: Fraction,
+  totals: [Weight],
+) -> (List<List<Size>>, List<Weight>) {
+  proved require totals.size == @labels.size
+    and every row, total in totals { fraction.is_close(@totals[row], total) }
+  claim never panics
+  claim result.1.size == @calls.size
+    and are_positions(result.0, @calls.map(weighed => some(weighed.call.callee)), @labels.size)
+  claim every row, total in totals { total == sum_at(result.1, result.0[row]) }
+  claim are_fair_by(
+    fraction,
+    result.0,
+    @calls.map(weighed => weighed.call.caller else -1),
+    @calls.map(weighed => weighed.caller_share),
+    result.1,
+  )
+
+  shares = @calls.map(weighed => weighed.caller_share)
+  calls_to = each_sorted(@calls_to, @calls.map(weighed => weighed.call.caller else -1))
+  proof same_positions(
+    @calls_to,
+    calls_to,
+    @calls.map(weighed => some(weighed.call.callee)),
+    shares,
+  )
+  scaled = fraction.apportion_groups(shares, calls_to, totals)
+  (calls_to, scaled)
+}
+
+// Does the same for callees, which share what a row's self weight leaves of its total.
+fn LabelTable.scaled_callee_shares(
+  self,
+  fraction: Fraction,
+  self_weights: [Weight],
+  totals: [Weight],
+) -> (List<List<Size>>, List<Weight>) {
+  proved require self_weights.size == totals.size == @labels.size
+  proved require every row, total in totals {
+    fraction.is_total_around(@totals[row], @self_weights[row], self_weights[row], total)
+  }
+
+  claim never panics
+  claim result.1.size == @calls.size
+    and are_positions(result.0, @calls.map(weighed => weighed.call.caller), @labels.size)
+  claim every row, total in totals { total == self_weights[row] + sum_at(result.1, result.0[row]) }
+  claim are_fair_by(
+    fraction,
+    result.0,
+    @calls.map(weighed => Int(weighed.call.callee)),
+    @calls.map(weighed => weighed.callee_share),
+    result.1,
+  )
+
+  shares = @calls.map(weighed => weighed.callee_share)
+  calls_from = each_sorted(@calls_from, @calls.map(weighed => Int(weighed.call.callee)))
+  proof same_positions(@calls_from, calls_from, @calls.map(weighed => weighed.call.caller), shares)
+  rests = List<Weight>.filled_by(totals.size, row => totals[row] - self_weights[row])
+  scaled = fraction.apportion_groups(shares, calls_from, rests)
+  (calls_from, scaled)
+}
+
+fn LabelTable.scaled_calls(
+  self,
+  fraction: Fraction,
+  caller_shares: [Weight],
+  callee_shares: [Weight],
+) -> List<WeighedCall> {
+  proved require fraction.error(@grand_total(), Int.max_value()) >= 0
+    and caller_shares.size == callee_shares.size == @calls.size
+  claim never panics
+  claim result.size == @calls.size and every at, weighed in result {
+    weighed.call == @calls[at].call and fraction.is_nearest(@calls[at].total, weighed.total)
+  }
+
+  claim result.map(weighed => weighed.caller_share) == caller_shares
+  claim result.map(weighed => weighed.callee_share) == callee_shares
+
+  prove every weighed in @calls { fraction.fits(weighed.total) } by {
+    mul_monotonic(weighed.total, @grand_total(), fraction.numerator)
+  }
+
+  List.filled_by(@calls.size, at => WeighedCall {
+    call: @calls[at].call,
+    total: fraction.round(@calls[at].total),
+    caller_share: caller_shares[at],
+    callee_share: callee_shares[at],
+  })
 }
 
 // Sorts each list of positions by the keys that are at those positions.
 fn each_sorted(groups: [List<Size>], keys: [Int]) -> List<List<Size>> {
+  proved require every group in groups {
+    every at in group { at < keys.size }
+  }
+
+  claim never panics
+  claim result.size == groups.size and every number, group in result {
+    is_permutation(group, groups[number]) and is_rising(picked(keys, group))
+  }
+
   groups.map(group => group.sorted_by(at => keys[at]))
+}
+
+spec fn is_rising(keys: [Int]) -> Bool {
+  every at in 1..keys.size { keys[at - 1] <= keys[at] }
+}
+
+// The table has the source's rows and calls, and each number is less than a unit from its exact
+// value. The root has no row, so nothing shows its callees' shares.
+spec fn LabelTable.is_close_to(self, source: LabelTable<L>, fraction: Fraction) -> Bool {
+  @labels == source.labels
+    and @calls.size == source.calls.size
+    and fraction.is_close(source.root_self_weight, @root_self_weight)
+    and (every row in 0..@labels.size {
+      fraction.is_close(source.self_weights[row], @self_weights[row])
+        and fraction.is_close(source.totals[row], @totals[row])
+    })
+    and every at, weighed in @calls {
+      before = source.calls[at]
+      weighed.call == before.call
+        and fraction.is_close(before.total, weighed.total)
+        and fraction.is_close(before.caller_share, weighed.caller_share)
+        and (weighed.call.caller is none
+          or fraction.is_close(before.callee_share, weighed.callee_share))
+    }
+}
+
+// The table has the source's rows and calls, and each number is rounded as README.md says.
+spec fn LabelTable.is_scaling_of(self, source: LabelTable<L>, fraction: Fraction) -> Bool {
+  @labels == source.labels
+    and @calls.size == source.calls.size
+    and fraction.is_nearest(source.grand_total(), @grand_total())
+    and fraction.is_fair(
+      [source.root_self_weight] + source.self_weights,
+      [@root_self_weight] + @self_weights,
+    )
+    and (every row, total in @totals {
+      fraction.is_total_around(
+        source.totals[row],
+        source.self_weights[row],
+        @self_weights[row],
+        total,
+      )
+    })
+    and (every at, weighed in @calls {
+      weighed.call == source.calls[at].call
+        and fraction.is_nearest(source.calls[at].total, weighed.total)
+    })
+    and are_fair_by(
+      fraction,
+      @calls_to,
+      source.calls.map(weighed => weighed.call.caller else -1),
+      source.calls.map(weighed => weighed.caller_share),
+      @calls.map(weighed => weighed.caller_share),
+    )
+    and are_fair_by(
+      fraction,
+      @calls_from,
+      source.calls.map(weighed => Int(weighed.call.callee)),
+      source.calls.map(weighed => weighed.callee_share),
+      @calls.map(weighed => weighed.callee_share),
+    )
+}
+
+// Each group's shares are fair, with ties in the order of their keys.
+spec fn are_fair_by(
+  fraction: Fraction,
+  groups: [List<Size>],
+  keys: [Int],
+  parts: [Int],
+  shares: [Int],
+) -> Bool {
+  every group in groups {
+    is_rising(picked(keys, group)) and fraction.is_fair(picked(parts, group), picked(shares, group))
+  }
 }

@@ -1,0 +1,62 @@
+// Lemmas about scaling a table.
+
+part of calltree
+
+// Putting each key's positions in another order changes nothing else about them.
+proof fn same_positions(groups: [List<Size>], sorted: [List<Size>], keys: [Size?], weights: [Int]) {
+  require are_positions(groups, keys, groups.size), sorted.size == groups.size
+  require every number, group in sorted { is_permutation(group, groups[number]) }
+  claim are_positions(sorted, keys, groups.size)
+  claim rounding.are_groups(sorted, keys.size)
+  claim every number, group in sorted {
+    picked(weights, group).sum() == sum_at(weights, groups[number])
+  }
+}
+
+proof fn table_scaling_is_close<L: Key + Ordered + Copy + Owned>(
+  scaled: LabelTable<L>,
+  source: LabelTable<L>,
+  fraction: Fraction,
+) {
+  require scaled.is_scaling_of(source, fraction)
+  claim scaled.is_close_to(source, fraction)
+
+  each_share_is_close(
+    fraction,
+    scaled.calls_to,
+    scaled.calls.map(weighed => some(weighed.call.callee)),
+    source.calls.map(weighed => weighed.caller_share),
+    scaled.calls.map(weighed => weighed.caller_share),
+  )
+  each_share_is_close(
+    fraction,
+    scaled.calls_from,
+    scaled.calls.map(weighed => weighed.call.caller),
+    source.calls.map(weighed => weighed.callee_share),
+    scaled.calls.map(weighed => weighed.callee_share),
+  )
+}
+
+// A share that has a key is in that key's group.
+proof fn each_share_is_close(
+  fraction: Fraction,
+  groups: [List<Size>],
+  keys: [Size?],
+  parts: [Int],
+  shares: [Int],
+) {
+  require are_positions(groups, keys, groups.size),
+    are_keys(keys, parts.size, groups.size),
+    shares.size == parts.size
+  require every group in groups {
+    fraction.is_fair(picked(parts, group), picked(shares, group))
+  }
+
+  claim every at, key in keys { key is none or fraction.is_close(parts[at], shares[at]) } by {
+    if key is some(number) {
+      group = groups[number]
+      prove group.find_where(other => other == at) is some(i)
+        and fraction.is_close(picked(parts, group)[i], picked(shares, group)[i])
+    }
+  }
+}
