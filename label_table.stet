@@ -246,6 +246,8 @@ pub fn LabelRow.callers(self) -> List<Caller<L>> {
   claim result.sum(entry => entry.share) == @total()
 
   calls = @calls_to()
+
+  // The calls are distinct and have one callee, so their callers are distinct.
   prove calls.all_distinct(weighed => weighed.call.caller else -1)
   calls.map(weighed => Caller<L> {
     label: if weighed.call.caller is some(row) { @table.labels[row] } else { none },
@@ -278,6 +280,8 @@ pub fn LabelRow.callees(self) -> List<Callee<L>> {
   claim @self_weight() + result.sum(entry => entry.share) == @total()
 
   calls = @calls_from()
+
+  // The calls are distinct and have one caller, so their callees are distinct.
   prove calls.all_distinct(weighed => weighed.call.callee)
   calls.map(weighed => Callee<L> {
     label: @table.labels[weighed.call.callee],

@@ -132,16 +132,8 @@ pub fn Fraction.apportion_groups(
 
   var shares = List<Weight>.filled(parts.size, 0)
   for number, group in groups {
-    invariant shares.size == parts.size
-    invariant every done in 0..number {
-      @is_split(picked(parts, groups[done]), totals[done], picked(shares, groups[done]))
-    }
-
     spec before = shares
-    own_parts = group.map(at => parts[at])
-    prove own_parts == picked(parts, group)
-    own_shares = @apportion(own_parts, totals[number])
-    put_at(edit shares, group, own_shares)
+    put_at(edit shares, group, @apportion(group.map(at => parts[at]), totals[number]))
     prove every done in 0..number { picked(shares, groups[done]) == picked(before, groups[done]) }
   }
 
@@ -173,15 +165,7 @@ fn put_at(edit weights: List<Weight>, positions: [Size], values: [Weight]) {
   claim weights.size == old weights.size and picked(weights, positions) == values
   claim every at in 0..weights.size { positions.has(at) or weights[at] == (old weights)[at] }
 
-  for i, at in positions {
-    invariant weights.size == old weights.size
-    invariant every done in 0..i { weights[positions[done]] == values[done] }
-    invariant every other in 0..weights.size {
-      positions.has(other) or weights[other] == (old weights)[other]
-    }
-
-    weights[at] = values[i]
-  }
+  for i, at in positions { weights[at] = values[i] }
 }
 
 // This is `nearest`, for a weight that's known to fit.
