@@ -1,10 +1,12 @@
 # Notes
 
 ## Open questions about the spec
-- **Is this how scaling should round where the nearest numbers don't add up?** The ticket rounds
-  every self weight and total to the nearest, which can break rule 1. `a` 1 and `b` 1, by 1/2, would
-  each stay 1 under a grand total of 1. Rule 1 outranks the ticket, so on just those inputs some
-  numbers round the other way, as "Scaling" says below. Here `a` gets 1 and `b` gets 0.
+- **Should scaling a table fail when only a row's total is too heavy?** The ticket lets it fail only
+  for the denominator or the grand total, but its rounding can force a row's total above the grand
+  total. By 1/10, the table of `a` 4, `a b` 3, `a b c` 3, `a b d` 3 and `a b e` 1 has a grand total
+  of 1, and `a` has a total of 2. Scale that by the largest weight, and the grand total fits, but no
+  weight is within a unit of `a`'s total. So the call also fails as too heavy if a row's exact
+  scaled total is more than the largest weight. In a tree's own table, that adds no failure.
 
 ## Rules that must always hold
 1. A node's total is its self weight plus its children's totals.
@@ -15,15 +17,18 @@
 5. Merging trees in any order gives the tree that all their paths would have built.
 6. A comparison shows each path of either tree once, so its changes add up to the whole difference.
 7. A mismatched or backdated event is refused, and changes nothing.
-8. In a table by label, the rows' self weights and the root's add up to the grand total, and a row's
-   total is the weight that a focus on its label keeps.
-9. A row's total is the sum of its callers' shares, and is also its self weight plus its callees'
-   shares.
+8. In a table by label, the rows' self weights and the root's add up to the grand total. In a tree's
+   own table, a row's total is the weight that a focus on its label keeps.
+9. In any table, scaled or not, a row's total is the sum of its callers' shares, and is also its
+   self weight plus its callees' shares.
 10. Making, reading and comparing tables never fails or crashes, on any tree.
-11. A scaled tree has exactly the paths of the original.
-12. No scaled self weight or total is a whole unit or more away from its exact value.
-13. Scaling never crashes, and fails only if the denominator is 0 or the scaled grand total wouldn't
-    fit in a weight.
+11. A scaled tree has exactly the paths of the original, and a scaled table has exactly its rows,
+    callers and callees.
+12. No number in a scaled tree or a scaled table is a whole unit or more away from its exact value.
+13. Scaling a tree never crashes, and fails only if the denominator is 0 or the scaled grand total
+    wouldn't fit in a weight.
+14. Scaling a table never crashes, and fails only if the denominator is 0 or the exact scaled grand
+    total is more than the largest weight. The open question has the one exception.
 
 ## Other rules that a user would notice
 - A path or a span with no weight still gets its nodes, and they count in `==` and in a comparison.
@@ -53,7 +58,7 @@
 - Making a table and reading all of it takes time and memory roughly in proportion to the number of
   nodes, whatever the depth or the number of labels. A million nodes take a few seconds at most.
 
-### Scaling
+### Scaling a tree
 - The grand total is always rounded to the nearest whole number, with a half going up. It's the
   rounded total that has to fit.
 - Every other number is rounded that way too, if the tree then keeps rule 1.
@@ -61,10 +66,12 @@
   children's totals. Those with the largest fractional parts round up, and the rest round down. In a
   tie the self weight rounds up first, and then the children in the order of their labels.
 - The result depends only on the tree and the fraction's value.
-- A denominator of 0 is reported whatever the tree and the numerator are.
+- A million nodes take about a second at most, however deep the tree is.
+
+### Scaling a tree or a table
+- A denominator of 0 is reported whatever the weights and the numerator are.
 - The numerator and the denominator are Weights, so a negative one is the caller's mistake, and
   panics as any negative weight does.
-- A million nodes take about a second at most, however deep the tree is.
 
 ### Decisions that the owner has confirmed
 - Floats and borrowed types aren't labels. A NaN has no place in an order and isn't equal to itself,
@@ -75,6 +82,7 @@
   that `a` led to `b`. A caller who doesn't want such nodes can follow with `pruned(1)`.
 - A collapse needn't keep the totals of the labels inside a loop. The weight of `a b a c` goes to
   `a c`, since `a b c` would show `b` leading straight to `c`, which never happened.
+- In a scaled tree, totals that add up outrank the nearest numbers, and are split as above.
 - Inverting may be quadratic in the depth, even where its result is small.
 - "The builder" in SPEC.md is this package's author. README.md says how unfinished spans appear and
   how trees are traversed.

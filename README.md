@@ -117,6 +117,7 @@ eval changed by 2
 | `find(label)` | Returns the label's row, or none if no path has it. |
 | `root_self_weight` | Is the self weight of the root, which has no row. |
 | `compare(after)` | Gives each label of either table with its `Change`, changed or not, in label order. A side is none if that table lacks the label. |
+| `scaled(numerator, denominator)` | Returns the table for another run length or unit, as "Scaling a table" says below. |
 | `LabelRow`: `label()`, `self_weight()`, `total()` | Return the row's label and weights. |
 | `callers()`, `callees()` | List each label that comes straight before, or straight after, the row's on some path. They go by largest total, and ties put the root first and then go by label. |
 
@@ -141,7 +142,7 @@ depth or the number of labels. A million nodes take about a second.
 | `pruned(min_total)`, `pruned_to_depth(depth)`, `pruned_where(test)` | Remove nodes, and add their totals to the self weight of the surviving parent. |
 | `collapsed()` | Cuts the loops out of each path, so the weight of `a b a c` goes to `a c`. The node `a b` stays too, even if it's left with no weight. |
 | `collapsed_direct()` | Folds only a label that follows itself, so `a a b a` becomes `a b a`. |
-| `scaled(numerator, denominator)` | Multiplies every weight by a fraction, and rounds it as "Scaling" says below. |
+| `scaled(numerator, denominator)` | Multiplies every weight by a fraction, and rounds it as "Scaling a tree" says below. For rows by label, scale the table instead. |
 
 Nothing recurses, so a path can be any length. On a million nodes, most of these calls take under
 half a second. But three take a step for each label of each path that they handle.
@@ -151,11 +152,13 @@ half a second. But three take a step for each label of each path that they handl
   leaves too. That's quadratic if every level has one, and inverting recursion that's 40,000 deep
   takes about 18 s. So collapse recursion first, or cut other deep paths with `pruned_to_depth`.
 
-## Scaling
-`tree.scaled(numerator, denominator)` returns a tree with the same paths, and each self weight and
-total times the fraction. Use it to compare runs of different lengths, or to change units. Both
-numbers are Weights of any size, and only the fraction's value matters, so 2/6 gives what 1/3 does.
-A node that's left with no weight stays.
+## Scaling a table
+To compare runs of different lengths, or to get rows in another unit, **make the table and then
+scale it.** `table.scaled(numerator, denominator)` returns an ordinary table, which you can read,
+compare or scale again. It has the same rows, callers and callees, even those that are left with no
+weight, in the usual orders by their new numbers. The numerator and the denominator are Weights of
+any size. The result depends only on the table's labels and numbers and on the fraction's value, so
+2/6 gives what 1/3 does.
 
 ```stet
 import local/calltree { Tree }
@@ -164,7 +167,7 @@ fn main() {
   // The first run served 100 requests, and the second served 300.
   earlier = Tree<Text>.of_paths([(["main", "parse"], 200), (["main", "draw"], 500)])
   later = Tree<Text>.of_paths([(["main", "parse"], 600), (["main", "draw"], 1800)])
-  for (label, change) in earlier.label_table().compare(later.scaled(100, 300).label_table()) {
+  for (label, change) in earlier.label_table().compare(later.label_table().scaled(100, 300)) {
     Console.print("{label} changed by {change.total_change()}")
   }
 }
@@ -175,6 +178,31 @@ main changed by 100
 parse changed by 0
 ```
 
+Each self weight, total and share is its exact value, rounded down or up. In these rules, "nearest"
+takes a half up.
+- The rows' self weights and the root's add up to the nearest grand total. Those with the largest
+  fractional parts round up. A tie goes to the root, and then by label.
+- A row's total is the nearest, unless that would leave its total less its self weight a whole unit
+  or more from the exact difference. Then it rounds the other way.
+- Its callers' shares add up to that total, and its callees' shares to what its self weight leaves.
+  In each list, those with the largest fractional parts round up, with ties as for self weights.
+- A caller's or a callee's total is the nearest, so it's still the same from either end.
+
+**Other relations may be lost.** Equal numbers may end up one apart, a share may be one above its
+call's total, and a row's total may be one above the grand total. A sum of your own, such as of one
+label's shares in many rows, adds up their rounding too. Scaling again starts from the rounded
+numbers, and scales those gaps with them, so go back to the original table where you can.
+
+The call fails with a `ScaleError`. That's `:zero_denominator`, or else `:too_heavy` if the exact
+scaled grand total is more than the largest Int. If an earlier scaling left a row's total above the
+grand total, then that row's exact scaled total has to fit too. A million rows take about a second
+at most.
+
+## Scaling a tree
+`tree.scaled(numerator, denominator)` takes the same kind of fraction, and returns a tree with the
+same paths, and each self weight and total times the fraction. Use it to compare or show paths. A
+node that's left with no weight stays.
+
 Each number is rounded to the nearest whole one, with a half going up, **unless the totals then
 wouldn't add up.** By 1/2, `a` 1 and `b` 1 can't both stay 1 under a grand total of 1. In such a
 tree the grand total is still the nearest, and from the root down, each total is split among its
@@ -182,11 +210,10 @@ node's self weight and its children's totals. Those with the largest fractional 
 the rest round down. A tie goes to the self weight, and then by label, so here `a` gets 1 and `b`
 gets 0.
 
-No node's self weight or total is ever a whole unit from its exact value. But a row in a table adds
-up many nodes, and their rounding with them, so it can be far out. If 1,000 callers each give 1 to
-`a`, `b` and `c`, then by 1/3 the row for `a` gets 1,000 and the others get 0. Where single nodes
-would come to only a few units, multiply each run by the other's length instead, which rounds
-nothing.
+No node's self weight or total is ever a whole unit from its exact value. But **don't make a table
+from a scaled tree.** A row adds up many nodes, and their rounding with them, so it can be far out.
+If 900 callers each give 1 to `a`, `b` and `c`, then by 1/3 the row for `a` gets 900 and the others
+get 0. Scaling the table gives each of them 300.
 
 The call fails with a `ScaleError`, which is `:zero_denominator`, or `:too_heavy` if the rounded
 grand total would be more than the largest Int. A million nodes take well under a second, however
@@ -214,12 +241,12 @@ These hold for trees of any width, depth and weight, with Int or Text labels.
   `collapsed_direct()`, no label follows itself.
 - **No weight is lost.** Pruning, collapsing and inverting keep the grand total, and the totals of a
   focus's two trees add up to it.
-- **Scaling.** A scaled tree has exactly the paths of the original, and no node's self weight or
-  total is a whole unit from its exact value. The grand total is the nearest whole number, and so is
-  every other number if the totals then add up. Otherwise each total is split as "Scaling" says. The
-  result depends only on the tree and the fraction's value. The call fails exactly when the
-  denominator is 0 or the rounded grand total wouldn't fit, and its error says which. The one-unit
-  bound doesn't hold for the rows of a scaled tree's table.
+- **Scaling a tree.** A scaled tree has exactly the paths of the original, and no node's self weight
+  or total is a whole unit from its exact value. The grand total is the nearest whole number, and so
+  is every other number if the totals then add up. Otherwise each total is split as "Scaling a tree"
+  says. The result depends only on the tree and the fraction's value. The call fails exactly when
+  the denominator is 0 or the rounded grand total wouldn't fit, and its error says which. The
+  one-unit bound doesn't hold for the rows of a scaled tree's table.
 - **Events.** An event is refused exactly when it's backdated, would overflow the total, or ends
   anything but the innermost open span. It then changes nothing, and its error is the first of those
   that applies. An accepted one opens or closes just its span, and adds the time since the latest
@@ -230,7 +257,7 @@ These hold for trees of any width, depth and weight, with Int or Text labels.
 - **Comparing trees.** A comparison first lists the changes. That list has each path of either tree
   once, with its weights in each, and the changes in self weight add up to the difference between
   the grand totals. Putting them in order and handing them to you is only tested.
-- **A table's rows.** `rows` lists each of the tree's labels once, in the order that was asked for,
+- **A tree's table.** `rows` lists each of the tree's labels once, in the order that was asked for,
   and `find` finds exactly those. A row's self weight is that of the paths that end in its label,
   and its total is that of the paths that have it, which is what a focus on it keeps. The rows' self
   weights and the root's add up to the grand total.
@@ -239,15 +266,21 @@ These hold for trees of any width, depth and weight, with Int or Text labels.
   shares, and is also its self weight plus its callees' shares.
 - **Comparing tables.** A comparison lists each label of either table once, in order, with its
   weights in each. A side is none exactly when that table lacks the label.
-- **No crashes.** No call panics, for any tree, builder, recorder, path or time, and any weight or
-  depth that isn't negative. That covers making, reading and comparing tables, which can't fail.
+- **Scaling a table.** A scaled table has exactly the original's rows, callers and callees, and none
+  of their numbers is a whole unit from its exact value. Each is rounded as "Scaling a table" says.
+  Its self weights add up to the nearest grand total, its shares add up to each row's total, and
+  it's listed in the usual orders. The call fails exactly when the denominator is 0, or else when
+  the exact scaled grand total or a row's exact scaled total wouldn't fit, and its error tells a
+  zero denominator from the others. In a tree's own table, only the grand total has to fit.
+- **No crashes.** No call panics, for any tree, table, builder, recorder, path or time, and any
+  weight or depth that isn't negative. Making, reading and comparing tables can't fail either.
 
 The claims are beside the code, and those about several calls are in proved.stet.
 
 ### Where the proofs stop
 - Other types of label are only tested, with u64s, lists, tuples and records (tests/labels.tests).
-  Two rules of scaling are proved for Int labels alone: that every number is the nearest if the
-  totals then add up, and that only the tree and the fraction's value matter.
+  Two rules of scaling a tree are proved for Int labels alone: that every number is the nearest if
+  the totals then add up, and that only the tree and the fraction's value matter.
 - `pruned_where` is proved for a test that picks any set of paths. One that keeps state between its
   calls is only tested.
 - They don't cover running out of memory, or a panic in your own closure. The sign of a weight or a
@@ -260,11 +293,13 @@ The claims are beside the code, and those about several calls are in proved.stet
 - `weighted_paths`, `size`, `total_change` and the errors' texts.
 - That a pruning's survivors keep their totals, and that `pruned_where` only asks about the children
   of survivors.
+- That a scaled table depends only on the original's labels and numbers and the fraction's value.
 - That a collapse never shows one label leading straight to another unless it did.
 
 The tests compare each operation with a plain list of paths (tests/model.tests), on small generated
 trees and on wide, bushy, deep and heavy ones (tests/shapes.tests). test/large.stet runs the
 operations on trees a million nodes wide and deep, and checks their totals and their order.
 test/large_tables.stet checks every number in the tables of three such trees, and times them.
-test/large_scaling.stet does the same for scaling, on four. No time or memory is proved.
+test/large_scaling.stet does the same for scaling four trees, and test/large_table_scaling.stet for
+scaling three tables of a million rows. No time or memory is proved.
 test/installed.sh adds the package to another project, and runs a program there.

@@ -2,7 +2,8 @@
 
 part of calltree
 
-// One row for each of a tree's labels. It never changes, and doesn't borrow the tree.
+// One row for each of a tree's labels. It never changes, and doesn't borrow the tree. In a scaled
+// table, each weight that's described here has been scaled and rounded.
 pub type LabelTable<L: Key + Ordered + Copy + Owned> {
   labels: List<L>,  // These are distinct and sorted, and a row's number is its position here.
   self_weights: List<Weight>,

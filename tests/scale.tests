@@ -69,14 +69,6 @@ test "it's the rounded grand total that has to fit" {
     == [("", 0, most), ("a", most / 2 + 1, most / 2 + 1), ("b", most / 2, most / 2)]
 }
 
-test "runs of different lengths can be compared" {
-  earlier = Tree<Text>.of_paths([(["main", "parse"], 200), (["main", "draw"], 500)])
-  later = Tree<Text>.of_paths([(["main", "parse"], 600), (["main", "draw"], 1800)])
-  changes = earlier.label_table().compare(later.scaled(100, 300).label_table())
-  expect changes.map(((label, change)) => "{label} {change.total_change()}")
-    == ["draw 100", "main 100", "parse 0"]
-}
-
 test "where the nearest numbers wouldn't add up, the largest fractional parts round up" {
   too_little = Tree<Text>.of_paths([(["a"], 93), (["b"], 4), (["c"], 2)])
   expect nodes(too_little.scaled(1, 10)) == [("", 0, 10), ("a", 9, 9), ("b", 1, 1), ("c", 0, 0)]

@@ -11,6 +11,14 @@ fn run(handlers: Size, weight: Weight) -> Tree<Text> {
   Tree<Text>.of_paths(names.flat_map(name => shared_work.map(work => ([name, work], weight))))
 }
 
+test "runs of different lengths can be compared" {
+  earlier = Tree<Text>.of_paths([(["main", "parse"], 200), (["main", "draw"], 500)])
+  later = Tree<Text>.of_paths([(["main", "parse"], 600), (["main", "draw"], 1800)])
+  changes = earlier.label_table().compare(later.label_table().scaled(100, 300))
+  expect changes.map(((label, change)) => "{label} {change.total_change()}")
+    == ["draw 100", "main 100", "parse 0"]
+}
+
 test "a run that's three times as long shows no change once it's scaled" {
   scaled = run(900, 1).label_table().scaled(1, 3)
   expect run(300, 1)
