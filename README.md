@@ -60,7 +60,7 @@ label, for the empty path.
 | `root()`, `find(path)` | Return a `Node`, which has `label()`, `path()`, `self_weight()`, `total()`, `parent()`, `children()` and `is_leaf()`. |
 | `walk(visit, order)` | Visits each node before its children, depth first. Siblings go `:by_label`, which is the default, or `:heaviest_first`. |
 | `weighted_paths()` | Returns pairs that would rebuild the tree, as for saving it or drawing a flame graph. |
-| `compare(after)`, `compare_each(after, visit)` | Give each path of either tree with its `Change`, which has `before`, `after`, `self_change()` and `total_change()`. |
+| `compare(after)`, `compare_each(after, visit)` | Give each path of either tree with its `Change`, which has `before`, `after`, `self_change()` and `total_change()`. `compare` can take gigabytes on a large or deep tree, so use `compare_each` there. See "Time and memory". |
 
 ## A table by label
 `tree.label_table()` shows which labels cost most, what leads to them, and which have grown. It has
@@ -144,10 +144,22 @@ depth or the number of labels. A million nodes take about a second.
 | `collapsed_direct()` | Folds only a label that follows itself, so `a a b a` becomes `a b a`. |
 | `scaled(numerator, denominator)` | Multiplies every weight by a fraction, and rounds it as "Scaling a tree" says below. For rows by label, scale the table instead. |
 
-Nothing recurses, so a path can be any length. On a million nodes, most of these calls take under
-half a second. But three take a step for each label of each path that they handle.
-- `compare` copies every path, so it's quadratic in the depth whatever the weights are. One path of
-  20,000 labels takes 1.6 GB. Use `compare_each` for deep trees, since it copies none.
+### Time and memory
+Nothing recurses, so a path can be any length. A call's time depends on how many distinct labels
+there are, as well as on the nodes. These are for trees of a million nodes, with text labels of 35
+bytes. slow/timings.stet measures them on your own machine.
+
+| Call | 2,000 distinct labels | A million distinct labels |
+|-|-|-|
+| Pruning, collapsing, focusing, inverting, or merging trees with the same paths | Under 0.5 s | 0.4 to 1.3 s |
+| Merging trees with different paths, or `compare_each` on them | About 0.5 s | 1 to 3 s |
+
+Three calls also take a step for each label of each path that they handle.
+- `compare` copies every label of every path, so **use `compare_each` for large trees and for deep
+  ones,** since it copies none. Two profiles of a million nodes each, from 40,000 stacks of 10 to 59
+  frames with names of about 35 bytes, take about 4.3 GB with `compare` and 0.4 GB with
+  `compare_each`. It's also quadratic in the depth, whatever the weights are, and one path of 20,000
+  labels takes 1.6 GB.
 - `inverted` and `weighted_paths` handle the paths that have a self weight, and `weighted_paths` the
   leaves too. That's quadratic if every level has one, and inverting recursion that's 40,000 deep
   takes about 18 s. So collapse recursion first, or cut other deep paths with `pruned_to_depth`.

@@ -16,7 +16,8 @@ pub fn Change.self_change(self) -> Int {
 pub fn Change.total_change(self) -> Int { (@after?.total else 0) - (@before?.total else 0) }
 
 // Lists each path of either tree once, changed or not, in dictionary order. The root comes first.
-// It copies each path, so its memory is quadratic in a tree's depth.
+// It copies each path, so two profiles of a million nodes can take over 4 GB, and its memory is
+// quadratic in a tree's depth. Use `compare_each` for large or deep trees.
 pub fn Tree.compare(self, after: Tree<L>) -> List<(List<L>, Change)> {
   var changes = List<(List<L>, Change)>()
   @compare_each(after, (path, change) => changes.push((copy path, change)))
@@ -24,7 +25,7 @@ pub fn Tree.compare(self, after: Tree<L>) -> List<(List<L>, Change)> {
 }
 
 // Calls `visit` with what `compare` would list, and stops at the first call that fails. It doesn't
-// keep a copy of each path, so it suits deep trees.
+// keep a copy of each path, so it suits large trees and deep ones.
 pub fn Tree.compare_each<L: Key + Ordered + Copy + Owned, E>(
   self,
   after: Tree<L>,
