@@ -286,6 +286,11 @@ These hold for trees of any width, depth and weight, with Int or Text labels.
   zero denominator from the others. In a tree's own table, only the grand total has to fit.
 - **No crashes.** No call panics, for any tree, table, builder, recorder, path or time, and any
   weight or depth that isn't negative. Making, reading and comparing tables can't fail either.
+  **A program that imports the package can say `must only panic explicitly`, but not
+  `must not panic`.** The stricter line covers imported code too, and refuses any `panic` or
+  run-time check there that your own release can't rule out. The package has some, and your release
+  doesn't use the package's proof that they never fire, so it says that the calls "may panic". The
+  other line covers just your own code.
 
 The claims are beside the code, and those about several calls are in proved.stet.
 
@@ -315,3 +320,4 @@ test/large_tables.stet checks every number in the tables of three such trees, an
 test/large_scaling.stet does the same for scaling four trees, and test/large_table_scaling.stet for
 scaling three tables of a million rows. No time or memory is proved.
 test/installed.sh adds the package to another project, and runs a program there.
+slow/released.sh, which is run by hand, releases one that says `must only panic explicitly`.
