@@ -36,7 +36,8 @@ fn main() {
 ```
 
 A label is any ordered type that can be a key and owns its data, such as a Text, an integer, a tuple
-or a record that `is Ordered`. That leaves out floats. A `Weight` is an Int that isn't negative.
+or a record that `is Ordered`. That leaves out a Str, which is borrowed, and floats, since a NaN has
+no place in an order. A `Weight` is an Int that isn't negative.
 Passing a negative one panics, as does a negative depth, so check outside input with `Weight.of(n)`.
 A call that would take the grand total past the largest Int fails, and changes nothing.
 
@@ -140,7 +141,7 @@ depth or the number of labels. A million nodes take about a second.
 | `inverted()` | Reverses each path that has a self weight, so that below each label are those that lead to it. |
 | `focused(label)` | Returns `tree`, which has each path with the label, from its first occurrence on, and `left_out`, which has the other paths. |
 | `pruned(min_total)`, `pruned_to_depth(depth)`, `pruned_where(test)` | Remove nodes, and add their totals to the self weight of the surviving parent. |
-| `collapsed()` | Cuts the loops out of each path, so the weight of `a b a c` goes to `a c`. The node `a b` stays too, even if it's left with no weight. |
+| `collapsed()` | Cuts the loops out of each path, so the weight of `a b a c` goes to `a c`. The node `a b` stays too, even if it's left with no weight, to show that `a` led to `b`. Follow with `pruned(1)` to remove such nodes. |
 | `collapsed_direct()` | Folds only a label that follows itself, so `a a b a` becomes `a b a`. |
 | `scaled(numerator, denominator)` | Multiplies every weight by a fraction, and rounds it as "Scaling a tree" says below. For rows by label, scale the table instead. |
 
@@ -161,8 +162,9 @@ Three calls also take a step for each label of each path that they handle.
   `compare_each`. It's also quadratic in the depth, whatever the weights are, and one path of 20,000
   labels takes 1.6 GB.
 - `inverted` and `weighted_paths` handle the paths that have a self weight, and `weighted_paths` the
-  leaves too. That's quadratic if every level has one, and inverting recursion that's 40,000 deep
-  takes about 18 s. So collapse recursion first, or cut other deep paths with `pruned_to_depth`.
+  leaves too. That's quadratic if every level has one, even where the result is small, and inverting
+  recursion that's 40,000 deep takes about 18 s.
+  So collapse recursion first, or cut other deep paths with `pruned_to_depth`.
 
 ## Scaling a table
 To compare runs of different lengths, or to get rows in another unit, **make the table and then
