@@ -1,5 +1,5 @@
 import calltree { Builder, TooHeavy, Tree }
-import ./model { Label, Sample, expected_rows, model_of, rows }
+import ./model { Label, Sample, expected_nodes, model_of, read_nodes }
 
 test "a path's weight counts in its own self weight and in its prefixes' totals" {
   tree = Tree<Text>.of_paths([(["food", "bread"], 3), (["food"], 2), (["food", "bread"], 4)])
@@ -47,14 +47,14 @@ test "a record can be a label, and its order is the children's order" {
 
 test "a tree has the model's nodes and weights" (samples: List<Sample>, other: List<Label>) {
   tree = Tree<Int>.of_paths(model_of(samples))
-  expected = expected_rows(model_of(samples))
-  expect rows(tree) == expected and tree.size() == expected.size
-  for row in expected { expect tree.find(row.path)?.total() == row.total }
-  expect (tree.find(other) is not none) == expected.any(row => row.path == other)
+  expected = expected_nodes(model_of(samples))
+  expect read_nodes(tree) == expected and tree.size() == expected.size
+  for node in expected { expect tree.find(node.path)?.total() == node.total }
+  expect (tree.find(other) is not none) == expected.any(node => node.path == other)
 }
 
-test "trees are equal exactly when their rows are" (a: List<Sample>, b: List<Sample>) {
+test "trees are equal exactly when their nodes are" (a: List<Sample>, b: List<Sample>) {
   (first, second) = (Tree<Int>.of_paths(model_of(a)), Tree<Int>.of_paths(model_of(b)))
-  expect (first == second) == (rows(first) == rows(second))
+  expect (first == second) == (read_nodes(first) == read_nodes(second))
   expect first == Tree<Int>.of_paths(model_of(a).reversed())
 }

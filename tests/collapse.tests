@@ -1,6 +1,6 @@
 import calltree { Tree }
 import ./model {
-  Label, Sample, model_of, rewritten_rows, rows, tree_of, without_loops, without_repeats,
+  Label, Sample, model_of, rewritten_nodes, read_nodes, tree_of, without_loops, without_repeats,
 }
 
 fn collapse(path: Str) -> Text {
@@ -27,7 +27,8 @@ test "a direct collapse leaves mutual recursion alone" {
 }
 
 test "collapsing cuts the loops out of each path" (samples: List<Sample>) {
-  expect rows(tree_of(samples).collapsed()) == rewritten_rows(model_of(samples), without_loops)
+  expect read_nodes(tree_of(samples).collapsed())
+    == rewritten_nodes(model_of(samples), without_loops)
 }
 
 // Random paths seldom branch below a loop, where one branch could disturb the next.
@@ -42,26 +43,27 @@ test "collapsing is right for the tree of every path of up to five labels" {
     }
   }
 
-  expect rows(tree_of(samples).collapsed()) == rewritten_rows(model_of(samples), without_loops)
+  expect read_nodes(tree_of(samples).collapsed())
+    == rewritten_nodes(model_of(samples), without_loops)
 }
 
 test "no label recurs afterward, and each keeps its self weight" (samples: List<Sample>) {
-  collapsed = rows(tree_of(samples).collapsed())
+  collapsed = read_nodes(tree_of(samples).collapsed())
   for label in 0..4 {
-    expect collapsed.all(row => row.path.count(other => other == label) <= 1)
-    expect collapsed.filter(row => row.path.last() == label).sum(row => row.self_weight)
+    expect collapsed.all(node => node.path.count(other => other == label) <= 1)
+    expect collapsed.filter(node => node.path.last() == label).sum(node => node.self_weight)
       == samples.filter(one => one.path.last() == Label(label)).sum(one => Int(one.weight))
   }
 }
 
 test "a direct collapse removes each path's repeats" (samples: List<Sample>) {
-  expect rows(tree_of(samples).collapsed_direct())
-    == rewritten_rows(model_of(samples), without_repeats)
+  expect read_nodes(tree_of(samples).collapsed_direct())
+    == rewritten_nodes(model_of(samples), without_repeats)
 }
 
 // Returns each label with the one that leads straight to it, which is none at the top level.
 fn calls(tree: Tree<Int>) -> List<(Int?, Int?)> {
-  rows(tree).map(row => (row.path.get(row.path.size - 2), row.path.last()))
+  read_nodes(tree).map(node => (node.path.get(node.path.size - 2), node.path.last()))
 }
 
 test "neither collapse shows a call that never happened" (samples: List<Sample>) {

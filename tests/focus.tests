@@ -1,5 +1,5 @@
 import calltree { Tree }
-import ./model { Label, Sample, focused_rows, model_of, rows, tree_of }
+import ./model { Label, Sample, focused_nodes, model_of, read_nodes, tree_of }
 
 fn profile() -> Tree<Text> {
   Tree<Text>.of_paths([
@@ -28,5 +28,6 @@ test "a focus splits the paths by whether they have the label" (
   label: Label,
 ) {
   focus = tree_of(samples).focused(label)
-  expect (rows(focus.tree), rows(focus.left_out)) == focused_rows(model_of(samples), label)
+  expect (read_nodes(focus.tree), read_nodes(focus.left_out))
+    == focused_nodes(model_of(samples), label)
 }

@@ -1,5 +1,5 @@
 import calltree { Tree }
-import ./model { Sample, inverted_rows, model_of, rows, tree_of }
+import ./model { Sample, inverted_nodes, model_of, read_nodes, tree_of }
 
 test "an inverted tree shows who leads to each label" {
   tree = Tree<Text>.of_paths([
@@ -19,6 +19,6 @@ test "an inverted tree shows who leads to each label" {
 
 test "inverting reverses the weighted paths, and twice restores them" (samples: List<Sample>) {
   inverted = tree_of(samples).inverted()
-  expect rows(inverted) == inverted_rows(model_of(samples))
+  expect read_nodes(inverted) == inverted_nodes(model_of(samples))
   expect inverted.inverted() == tree_of(samples.filter(sample => sample.weight > 0))
 }

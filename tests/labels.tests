@@ -2,7 +2,7 @@
 // in the same order, and expect every operation to give what it does for Ints.
 
 import calltree { LabelTable, Order, RowOrder, Tree }
-import ./model { Label, Row, Sample, model_of, tree_of, walked_rows }
+import ./model { Label, TreeNode, Sample, model_of, tree_of, walked_nodes }
 
 data Frame { file: Text, line: Int }
 
@@ -15,7 +15,7 @@ test "other types of label give the same trees as Ints" (
   min_total: u8,
 ) {
   expected = outcomes<Int>([0, 1, 2, 3], a, b, label, min_total)
-  expect expected[0] == walked_rows(tree_of(a), :by_label)
+  expect expected[0] == walked_nodes(tree_of(a), :by_label)
 
   expect outcomes<Text>(["", "\u{0}", "z", "é"], a, b, label, min_total) == expected
   expect outcomes<u64>([0, 1, 1 << 63, u64.max_value()], a, b, label, min_total) == expected
@@ -33,7 +33,7 @@ fn outcomes<L: Key + Ordered + Copy + Owned>(
   b: [Sample],
   label: Label,
   min_total: u8,
-) -> List<List<Row>> {
+) -> List<List<TreeNode>> {
   (tree, other) = (spelled(names, a), spelled(names, b))
   focus = tree.focused(names[label])
   trees = [
@@ -48,14 +48,14 @@ fn outcomes<L: Key + Ordered + Copy + Owned>(
     focus.left_out,
   ]
 
-  changes = tree.compare(other).map(((path, change)) => Row {
+  changes = tree.compare(other).map(((path, change)) => TreeNode {
     path: positions(names, path),
     self_weight: change.self_change(),
     total: change.total_change(),
   })
 
   tables = [tree.label_table(), tree.label_table().scaled(2, 7)]
-  trees.flat_map(made => Order.all.map(order => numbered_rows(names, made, order)))
+  trees.flat_map(made => Order.all.map(order => numbered_nodes(names, made, order)))
     + [changes]
     + tables.map(table => table_rows(names, table, other.label_table()))
 }
@@ -65,8 +65,8 @@ fn table_rows<L: Key + Ordered + Copy + Owned>(
   names: [L],
   table: LabelTable<L>,
   other: LabelTable<L>,
-) -> List<Row> {
-  var rows = List<Row>()
+) -> List<TreeNode> {
+  var rows = List<TreeNode>()
   for row in RowOrder.all.flat_map(order => table.rows(order)) {
     rows.push(labeled_row(names, row.label(), row.self_weight(), row.total()))
     for caller in row.callers() {
@@ -85,29 +85,29 @@ fn table_rows<L: Key + Ordered + Copy + Owned>(
   rows
 }
 
-fn labeled_row<L: Equal>(names: [L], label: read L?, self_weight: Int, total: Int) -> Row {
+fn labeled_row<L: Equal>(names: [L], label: read L?, self_weight: Int, total: Int) -> TreeNode {
   path = if label is some(name) {
     [names.find(name) else panic("the table made up a label")]
   } else {
     List<Int>()
   }
 
-  Row { path, self_weight, total }
+  TreeNode { path, self_weight, total }
 }
 
 fn spelled<L: Key + Ordered + Copy + Owned>(names: [L], samples: [Sample]) -> Tree<L> {
   Tree<L>.of_paths(model_of(samples).map(((path, weight)) => (path.map(at => names[at]), weight)))
 }
 
-fn numbered_rows<L: Key + Ordered + Copy + Owned>(
+fn numbered_nodes<L: Key + Ordered + Copy + Owned>(
   names: [L],
   tree: Tree<L>,
   order: Order,
-) -> List<Row> {
-  var rows = List<Row>()
+) -> List<TreeNode> {
+  var rows = List<TreeNode>()
   tree.walk(order: order, visit: (path, node) => {
     total = tree.find(path)?.total() else panic("a walked path wasn't found")
-    rows.push(Row { path: positions(names, path), self_weight: node.self_weight(), total })
+    rows.push(TreeNode { path: positions(names, path), self_weight: node.self_weight(), total })
   })
 
   rows

@@ -1,5 +1,5 @@
 import calltree { Builder, TooHeavy, Tree }
-import ./model { Sample, expected_rows, model_of, rows, tree_of }
+import ./model { Sample, expected_nodes, model_of, read_nodes, tree_of }
 
 test "a merge adds the weights of shared paths, and keeps the others" {
   monday = Tree<Text>.of_paths([(["food"], 3), (["rent"], 0)])
@@ -14,7 +14,7 @@ test "three trees merge to the tree of all their paths, in any order and groupin
   c: List<Sample>,
 ) {
   whole = tree_of(a + b + c)
-  expect rows(whole) == expected_rows(model_of(a + b + c))
+  expect read_nodes(whole) == expected_nodes(model_of(a + b + c))
   trees = [tree_of(a), tree_of(b), tree_of(c)]
   for (x, y, z) in [(0, 1, 2), (0, 2, 1), (1, 0, 2), (1, 2, 0), (2, 0, 1), (2, 1, 0)] {
     expect trees[x].merged(trees[y]).merged(trees[z]) == whole

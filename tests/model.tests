@@ -6,7 +6,10 @@ import calltree { Change, LabelTable, Node, Order, Tree, Weight, Weights }
 // There are few labels, so that generated paths often overlap and recur.
 pub type Label = Int where 0 <= it <= 3
 pub data Sample { path: List<Label>, weight: u8 }
-pub data Row { path: List<Int>, self_weight: Int, total: Int }
+
+// All that a tree says about one of its nodes.
+pub data TreeNode { path: List<Int>, self_weight: Int, total: Int }
+
 pub type Model = List<(List<Int>, Weight)>
 
 pub fn model_of(samples: [Sample]) -> Model {
@@ -25,51 +28,54 @@ pub fn total_under(model: Model, prefix: [Int]) -> Int {
   model.sum(((path, weight)) => if is_prefix(prefix, path) { weight } else { 0 })
 }
 
-// Returns a row for every prefix of every path, in dictionary order.
-pub fn expected_rows(model: Model) -> List<Row> {
+// Returns a node for every prefix of every path, in dictionary order.
+pub fn expected_nodes(model: Model) -> List<TreeNode> {
   var prefixes: List<List<Int>> = [[]]
   for (path, _) in model {
     for size in 0..=path.size { prefixes.push_unique(copy path[..size]) }
   }
 
-  prefixes.sorted().map(prefix => Row {
+  prefixes.sorted().map(prefix => TreeNode {
     path: prefix,
     self_weight: weight_at(model, prefix),
     total: total_under(model, prefix),
   })
 }
 
-// Returns the same rows with the heaviest sibling first at every level, and ties by label.
-pub fn heaviest_first_rows(model: Model) -> List<Row> {
-  keyed = expected_rows(model).map(row => {
-    key = List.filled_by(row.path.size, at => (-total_under(model, row.path[..=at]), row.path[at]))
-    (key, row)
+// Returns the same nodes with the heaviest sibling first at every level, and ties by label.
+pub fn heaviest_first_nodes(model: Model) -> List<TreeNode> {
+  keyed = expected_nodes(model).map(node => {
+    key = List.filled_by(
+      node.path.size,
+      at => (-total_under(model, node.path[..=at]), node.path[at]),
+    )
+    (key, node)
   })
 
-  keyed.sorted_by(((key, _)) => key).map(((_, row)) => row)
+  keyed.sorted_by(((key, _)) => key).map(((_, node)) => node)
 }
 
-// Returns the rows of the tree in which each node's self weight has gone to `rewrite` of its path.
-pub fn rewritten_rows(model: Model, rewrite: fn([Int]) -> List<Int>) -> List<Row> {
-  expected_rows(expected_rows(model).map(row => (rewrite(row.path), Weight(row.self_weight))))
+// Returns the nodes of the tree in which each node's self weight has gone to `rewrite` of its path.
+pub fn rewritten_nodes(model: Model, rewrite: fn([Int]) -> List<Int>) -> List<TreeNode> {
+  expected_nodes(expected_nodes(model).map(node => (rewrite(node.path), Weight(node.self_weight))))
 }
 
 // Cuts each path before its first node whose total is less than `min_total`.
-pub fn pruned_rows(model: Model, min_total: Int) -> List<Row> {
-  rewritten_rows(model, path => {
+pub fn pruned_nodes(model: Model, min_total: Int) -> List<TreeNode> {
+  rewritten_nodes(model, path => {
     var kept = copy path
     while not kept.is_empty() and total_under(model, kept) < min_total { _ = kept.pop() }
     kept
   })
 }
 
-pub fn inverted_rows(model: Model) -> List<Row> {
+pub fn inverted_nodes(model: Model) -> List<TreeNode> {
   weighted = model.filter(((_, weight)) => weight > 0)
-  expected_rows(weighted.map(((path, weight)) => (path.reversed(), weight)))
+  expected_nodes(weighted.map(((path, weight)) => (path.reversed(), weight)))
 }
 
-// Returns the rows of a focus's tree, and of what it leaves out.
-pub fn focused_rows(model: Model, label: Int) -> (List<Row>, List<Row>) {
+// Returns the nodes of a focus's tree, and of what it leaves out.
+pub fn focused_nodes(model: Model, label: Int) -> (List<TreeNode>, List<TreeNode>) {
   var inside = Model(), outside = Model()
   for (path, weight) in model {
     if path.find(label) is some(first) {
@@ -80,7 +86,7 @@ pub fn focused_rows(model: Model, label: Int) -> (List<Row>, List<Row>) {
     }
   }
 
-  (expected_rows(inside), expected_rows(outside))
+  (expected_nodes(inside), expected_nodes(outside))
 }
 
 pub fn without_loops(path: [Int]) -> List<Int> {
@@ -100,11 +106,11 @@ pub fn without_repeats(path: [Int]) -> List<Int> {
 }
 
 // Rounds each scaled number to the nearest by itself, so the totals may not add up.
-pub fn nearest_rows(model: Model, numerator: Int, denominator: Int) -> List<Row> {
-  expected_rows(model).map(row => Row {
-    path: row.path,
-    self_weight: Int(nearest(row.self_weight, numerator, denominator)),
-    total: Int(nearest(row.total, numerator, denominator)),
+pub fn nearest_nodes(model: Model, numerator: Int, denominator: Int) -> List<TreeNode> {
+  expected_nodes(model).map(node => TreeNode {
+    path: node.path,
+    self_weight: Int(nearest(node.self_weight, numerator, denominator)),
+    total: Int(nearest(node.total, numerator, denominator)),
   })
 }
 
@@ -128,12 +134,12 @@ fn split(parts: [Int], total: Int, numerator: Int, denominator: Int) -> List<Int
   }
 }
 
-pub fn scaled_rows(model: Model, numerator: Int, denominator: Int) -> List<Row> {
-  source = expected_rows(model)
-  var scaled = nearest_rows(model, numerator, denominator)
-  for at, row in source {
-    children = child_rows(source, row.path)
-    parts = [row.self_weight] + children.map(child => source[child].total)
+pub fn scaled_nodes(model: Model, numerator: Int, denominator: Int) -> List<TreeNode> {
+  source = expected_nodes(model)
+  var scaled = nearest_nodes(model, numerator, denominator)
+  for at, node in source {
+    children = child_nodes(source, node.path)
+    parts = [node.self_weight] + children.map(child => source[child].total)
     shares = split(parts, scaled[at].total, numerator, denominator)
     scaled[at].self_weight = shares[0]
     for i, child in children { scaled[child].total = shares[i + 1] }
@@ -142,28 +148,28 @@ pub fn scaled_rows(model: Model, numerator: Int, denominator: Int) -> List<Row> 
   scaled
 }
 
-// Returns the positions of the rows that are one label below a path.
-fn child_rows(all: [Row], path: [Int]) -> List<Int> {
+// Returns the positions of the nodes that are one label below a path.
+fn child_nodes(all: [TreeNode], path: [Int]) -> List<Int> {
   List<Int>
     .filled_by(all.size, at => at)
     .filter(at => all[at].path.size == path.size + 1 and is_prefix(path, all[at].path))
 }
 
 pub fn expected_changes(before: Model, after: Model) -> List<(List<Int>, Change)> {
-  (before_rows, after_rows) = (expected_rows(before), expected_rows(after))
-  expected_rows(before + after).map(row => {
+  (before_nodes, after_nodes) = (expected_nodes(before), expected_nodes(after))
+  expected_nodes(before + after).map(node => {
     change = Change {
-      before: weights_in(before_rows, row.path),
-      after: weights_in(after_rows, row.path),
+      before: weights_in(before_nodes, node.path),
+      after: weights_in(after_nodes, node.path),
     }
 
-    (row.path, change)
+    (node.path, change)
   })
 }
 
-fn weights_in(rows: [Row], path: [Int]) -> Weights? {
-  row = try rows.first_where(row => row.path == path)
-  Weights { self_weight: row.self_weight, total: row.total }
+fn weights_in(nodes: [TreeNode], path: [Int]) -> Weights? {
+  node = try nodes.first_where(node => node.path == path)
+  Weights { self_weight: node.self_weight, total: node.total }
 }
 
 // Adds up the weights of the paths that `is_counted` picks.
@@ -301,21 +307,21 @@ pub fn read_table(table: LabelTable<Int>) -> Table {
 }
 
 // Returns what a walk visits.
-pub fn walked_rows(tree: Tree<Int>, order: Order) -> List<Row> {
-  var visited = List<Row>()
+pub fn walked_nodes(tree: Tree<Int>, order: Order) -> List<TreeNode> {
+  var visited = List<TreeNode>()
   tree.walk(order: order, visit: (path, node) => {
-    visited.push(Row { path: copy path, self_weight: node.self_weight(), total: node.total() })
+    visited.push(TreeNode { path: copy path, self_weight: node.self_weight(), total: node.total() })
   })
 
   visited
 }
 
 // Returns what a caller finds by following `children` from the root.
-pub fn rows(tree: Tree<Int>) -> List<Row> { rows_below(tree.root(), []) }
+pub fn read_nodes(tree: Tree<Int>) -> List<TreeNode> { nodes_below(tree.root(), []) }
 
-fn rows_below(node: Node<Int>, path: List<Int>) -> List<Row> {
-  own = Row { path, self_weight: node.self_weight(), total: node.total() }
+fn nodes_below(node: Node<Int>, path: List<Int>) -> List<TreeNode> {
+  own = TreeNode { path, self_weight: node.self_weight(), total: node.total() }
   [own] + node.children().flat_map(child => {
-    rows_below(child, path + [child.label() else panic("only the root has no label")])
+    nodes_below(child, path + [child.label() else panic("only the root has no label")])
   })
 }

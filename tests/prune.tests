@@ -1,7 +1,7 @@
 import calltree { Tree }
 import ./model {
-  Label, Sample, expected_rows, is_prefix, model_of, pruned_rows, rewritten_rows, rows, total_under,
-  tree_of,
+  Label, Sample, expected_nodes, is_prefix, model_of, pruned_nodes, rewritten_nodes, read_nodes,
+  total_under, tree_of,
 }
 
 fn spending() -> Tree<Text> {
@@ -37,30 +37,33 @@ test "pruning by weight cuts each path before its first light node" (
   samples: List<Sample>,
   min_total: u8,
 ) {
-  expect rows(tree_of(samples).pruned(min_total)) == pruned_rows(model_of(samples), min_total)
+  expect read_nodes(tree_of(samples).pruned(min_total))
+    == pruned_nodes(model_of(samples), min_total)
 }
 
 test "pruning by depth shortens each path" (samples: List<Sample>, depth: u8) {
-  expect rows(tree_of(samples).pruned_to_depth(depth))
-    == rewritten_rows(model_of(samples), path => copy path.first_items(depth))
+  expect read_nodes(tree_of(samples).pruned_to_depth(depth))
+    == rewritten_nodes(model_of(samples), path => copy path.first_items(depth))
 }
 
 test "a limit can be any Int that isn't negative" (samples: List<Sample>, bits: u64) {
   limit = Int(bits >> each(1, 4, 8, 32, 56, 62))
   (tree, paths) = (tree_of(samples), model_of(samples))
-  expect rows(tree.pruned(limit)) == pruned_rows(paths, limit)
-  expect rows(tree.pruned_to_depth(limit))
-    == rewritten_rows(paths, path => copy path[..min(limit, path.size)])
+  expect read_nodes(tree.pruned(limit)) == pruned_nodes(paths, limit)
+  expect read_nodes(tree.pruned_to_depth(limit))
+    == rewritten_nodes(paths, path => copy path[..min(limit, path.size)])
 }
 
 test "pruning a label cuts each path before it, and survivors keep their totals" (
   samples: List<Sample>,
   label: Label,
 ) {
-  pruned = rows(tree_of(samples).pruned_where(node => node.label() == label))
+  pruned = read_nodes(tree_of(samples).pruned_where(node => node.label() == label))
   expect pruned
-    == rewritten_rows(model_of(samples), path => copy path[..path.find(label) else path.size])
-  for row in pruned { expect row.total == total_under(model_of(samples), row.path) }
+    == rewritten_nodes(model_of(samples), path => copy path[..path.find(label) else path.size])
+  for node in pruned {
+    expect node.total == total_under(model_of(samples), node.path)
+  }
 }
 
 // The answers are handed out in turn, so asking about a node twice or out of place would show.
@@ -77,15 +80,15 @@ test "a test with state is asked once about each child of a survivor, and is obe
   })
 
   paths = model_of(samples)
-  survivors = rewritten_rows(paths, path => {
+  survivors = rewritten_nodes(paths, path => {
     var kept = copy path
     while picked.any(gone => is_prefix(gone, kept)) { _ = kept.pop() }
     kept
   })
 
-  expect rows(pruned) == survivors
-  for row in survivors { expect row.total == total_under(paths, row.path) }
-  expect asked.sorted() == expected_rows(paths)[1..]
-    .map(row => row.path)
-    .filter(path => { survivors.any(row => row.path == path[..path.size - 1]) })
+  expect read_nodes(pruned) == survivors
+  for node in survivors { expect node.total == total_under(paths, node.path) }
+  expect asked.sorted() == expected_nodes(paths)[1..]
+    .map(node => node.path)
+    .filter(path => { survivors.any(node => node.path == path[..path.size - 1]) })
 }

@@ -1,5 +1,5 @@
 import calltree { EventError, Recorder, TooHeavy, Unfinished, Weight }
-import ./model { Label, Model, expected_rows, rows }
+import ./model { Label, Model, expected_nodes, read_nodes }
 
 test "a span's self weight leaves out its children, and idle time isn't counted" {
   var recorder = Recorder<Text>.new()
@@ -124,14 +124,14 @@ test "a recording agrees with sampling every tick" (events: List<(Action, Delay)
     expect recorder.open == stack
   }
 
-  expect rows(recorder.tree_at(now)) == expected_rows(model)
+  expect read_nodes(recorder.tree_at(now)) == expected_nodes(model)
   if stack.is_empty() {
-    expect rows(recorder.tree()) == expected_rows(model)
+    expect read_nodes(recorder.tree()) == expected_nodes(model)
   } else {
     model.push((stack, 3))
   }
 
-  expect rows(recorder.tree_at(now + 3)) == expected_rows(model)
+  expect read_nodes(recorder.tree_at(now + 3)) == expected_nodes(model)
 }
 
 fn refusal(edit recorder: Recorder<Int>, is_begin: Bool, label: Int, at: Int) -> EventError? {

@@ -1,5 +1,5 @@
 import calltree { ScaleError, Tree, Weight }
-import ./model { Model, Sample, expected_rows, model_of, rows, tree_of }
+import ./model { Model, Sample, expected_nodes, model_of, read_nodes, tree_of }
 
 const most = Int.max_value()
 
@@ -103,15 +103,15 @@ pub fn check_scaling(paths: Model, numerator: Weight, denominator: Weight) {
   }
 
   scaled = tree.scaled(numerator, denominator)
-  found = rows(scaled)
-  expect found == model.scaled_rows(paths, numerator, denominator)
+  found = read_nodes(scaled)
+  expect found == model.scaled_nodes(paths, numerator, denominator)
 
   // Building it again works its totals out afresh.
   expect Tree<Int>.of_paths(scaled.weighted_paths()) == scaled
-  for at, row in expected_rows(paths) {
+  for at, node in expected_nodes(paths) {
     for (before, after) in [
-      (row.self_weight, found[at].self_weight),
-      (row.total, found[at].total),
+      (node.self_weight, found[at].self_weight),
+      (node.total, found[at].total),
     ] {
       expect (i128(after) * denominator - i128(before) * numerator).abs() < denominator
     }

@@ -4,7 +4,7 @@
 import calltree { Builder, Tree, Weight }
 import random
 import ./label_table { check_table }
-import ./model { Model, expected_rows, rewritten_rows, rows }
+import ./model { Model, expected_nodes, rewritten_nodes, read_nodes }
 import ./scale { check_scaling }
 import ./scale_table { check_table_scaling }
 
@@ -45,16 +45,17 @@ test "every path is found, and no other" (seed: u64) {
   var rng = random.new(seed)
   paths = draw(each(Kind.all), edit rng)
   tree = Tree<Int>.of_paths(paths)
-  expected = expected_rows(paths)
-  expect rows(tree) == expected
-  for row in expected {
-    node = try tree.find(row.path)
-    expect (node.path(), node.self_weight(), node.total()) == (row.path, row.self_weight, row.total)
+  expected = expected_nodes(paths)
+  expect read_nodes(tree) == expected
+  for node in expected {
+    found = try tree.find(node.path)
+    expect (found.path(), found.self_weight(), found.total())
+      == (node.path, node.self_weight, node.total)
 
     // Labels that are next to a real one are where a search would go wrong.
-    last = row.path.last() else continue
+    last = node.path.last() else continue
     for label in [last -% 1, last +% 1] {
-      near = row.path[..row.path.size - 1] + [label]
+      near = node.path[..node.path.size - 1] + [label]
       expect (tree.find(near) is not none) == expected.any(other => other.path == near)
     }
   }
@@ -66,14 +67,14 @@ test "both walks agree with the model" (seed: u64) {
   var rng = random.new(seed)
   paths = draw(each(Kind.all), edit rng)
   tree = Tree<Int>.of_paths(paths)
-  expect model.walked_rows(tree, :by_label) == expected_rows(paths)
-  expect model.walked_rows(tree, :heaviest_first) == model.heaviest_first_rows(paths)
+  expect model.walked_nodes(tree, :by_label) == expected_nodes(paths)
+  expect model.walked_nodes(tree, :heaviest_first) == model.heaviest_first_nodes(paths)
 }
 
 test "any split of the paths merges back in any order" (seed: u64) {
   var rng = random.new(seed)
   var paths = draw(each(Kind.all), edit rng)
-  expected = expected_rows(paths)
+  expected = expected_nodes(paths)
   whole = Tree<Int>.of_paths(paths)
   rng.shuffle(edit paths)
   var builder = Builder<Int>.new(), merged = Tree<Int>.of_paths([])
@@ -83,7 +84,7 @@ test "any split of the paths merges back in any order" (seed: u64) {
     merged = if rng.chance(0.5) { merged.merged(piece) } else { piece.merged(merged) }
   }
 
-  expect rows(merged) == expected and merged == whole and builder.tree() == whole
+  expect read_nodes(merged) == expected and merged == whole and builder.tree() == whole
 }
 
 test "pruning agrees with the model" (seed: u64) {
@@ -93,26 +94,26 @@ test "pruning agrees with the model" (seed: u64) {
   tree = Tree<Int>.of_paths(paths)
 
   // The threshold is some node's total, or just over it.
-  min_total = (try rng.choice(rows(tree))).total + rng.below(2)
-  expect rows(tree.pruned(min_total)) == model.pruned_rows(paths, min_total)
+  min_total = (try rng.choice(read_nodes(tree))).total + rng.below(2)
+  expect read_nodes(tree.pruned(min_total)) == model.pruned_nodes(paths, min_total)
   depth = rng.between(0, kind.longest)
-  expect rows(tree.pruned_to_depth(depth))
-    == rewritten_rows(paths, path => copy path.first_items(depth))
+  expect read_nodes(tree.pruned_to_depth(depth))
+    == rewritten_nodes(paths, path => copy path.first_items(depth))
   label = some_label(paths, edit rng)
-  expect rows(tree.pruned_where(node => node.label() == label))
-    == rewritten_rows(paths, path => copy path[..path.find(label) else path.size])
+  expect read_nodes(tree.pruned_where(node => node.label() == label))
+    == rewritten_nodes(paths, path => copy path[..path.find(label) else path.size])
 }
 
 test "inverting, focusing and collapsing agree with the model" (seed: u64) {
   var rng = random.new(seed)
   paths = draw(each(Kind.all), edit rng)
   tree = Tree<Int>.of_paths(paths)
-  expect rows(tree.inverted()) == model.inverted_rows(paths)
+  expect read_nodes(tree.inverted()) == model.inverted_nodes(paths)
   label = some_label(paths, edit rng)
   focus = tree.focused(label)
-  expect (rows(focus.tree), rows(focus.left_out)) == model.focused_rows(paths, label)
-  expect rows(tree.collapsed()) == rewritten_rows(paths, model.without_loops)
-  expect rows(tree.collapsed_direct()) == rewritten_rows(paths, model.without_repeats)
+  expect (read_nodes(focus.tree), read_nodes(focus.left_out)) == model.focused_nodes(paths, label)
+  expect read_nodes(tree.collapsed()) == rewritten_nodes(paths, model.without_loops)
+  expect read_nodes(tree.collapsed_direct()) == rewritten_nodes(paths, model.without_repeats)
 }
 
 test "a comparison agrees with the model" (seed: u64) {

@@ -1,13 +1,15 @@
 import calltree { Tree }
-import ./model { Row, Sample, expected_rows, heaviest_first_rows, model_of, tree_of, walked_rows }
+import ./model {
+  TreeNode, Sample, expected_nodes, heaviest_first_nodes, model_of, tree_of, walked_nodes,
+}
 
 test "a walk visits each node once, in dictionary order" (samples: List<Sample>) {
-  var visited = List<Row>()
+  var visited = List<TreeNode>()
   tree_of(samples).walk((path, node) => {
-    visited.push(Row { path: copy path, self_weight: node.self_weight(), total: node.total() })
+    visited.push(TreeNode { path: copy path, self_weight: node.self_weight(), total: node.total() })
   })
 
-  expect visited == expected_rows(model_of(samples))
+  expect visited == expected_nodes(model_of(samples))
 }
 
 test "a node knows its path and its parent" (samples: List<Sample>) {
@@ -26,13 +28,13 @@ test "heaviest first goes by totals at every level, and breaks ties by label" {
 }
 
 test "heaviest first agrees with sorting the model" (samples: List<Sample>) {
-  expect walked_rows(tree_of(samples), :heaviest_first) == heaviest_first_rows(model_of(samples))
+  expect walked_nodes(tree_of(samples), :heaviest_first) == heaviest_first_nodes(model_of(samples))
 }
 
 test "heaviest first tells apart totals of any size that differ by one" {
   light = each(0, 255, 1000, 1 << 16, 1 << 32, 1 << 53, Int.max_value() / 2)
   tree = Tree<Int>.of_paths([([1], light), ([2], light + 1)])
-  expect walked_rows(tree, :heaviest_first).map(row => row.path) == [[], [2], [1]]
+  expect walked_nodes(tree, :heaviest_first).map(node => node.path) == [[], [2], [1]]
 }
 
 data Found { total: Int }
