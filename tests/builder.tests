@@ -1,5 +1,7 @@
 import calltree { Builder, TooHeavy, Tree }
-import ./model { Label, Sample, expected_nodes, model_of, read_nodes }
+import ./support/inputs { Label, Sample, model_of }
+import ./support/readers { read_nodes }
+import ./support/tree_model { expected_nodes }
 
 test "a path's weight counts in its own self weight and in its prefixes' totals" {
   tree = Tree<Text>.of_paths([(["food", "bread"], 3), (["food"], 2), (["food", "bread"], 4)])

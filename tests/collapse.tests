@@ -1,7 +1,7 @@
 import calltree { Tree }
-import ./model {
-  Label, Sample, model_of, rewritten_nodes, read_nodes, tree_of, without_loops, without_repeats,
-}
+import ./support/inputs { Label, Sample, model_of, tree_of }
+import ./support/readers { read_nodes }
+import ./support/tree_model { rewritten_nodes, without_loops, without_repeats }
 
 fn collapse(path: Str) -> Text {
   tree = Tree<Char>.of_paths([(path.char_list(), 1)]).collapsed()

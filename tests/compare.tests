@@ -1,5 +1,6 @@
 import calltree { Change, Tree, Weights }
-import ./model { Sample, expected_changes, model_of, total_under, tree_of, weight_at }
+import ./support/inputs { Sample, model_of, tree_of }
+import ./support/tree_model { expected_changes, total_under, weight_at }
 
 test "a comparison shows what grew, went and came" {
   before = Tree<Text>.of_paths([(["food"], 2), (["food", "tea"], 3), (["rent"], 0)])

@@ -1,5 +1,7 @@
 import calltree { Tree }
-import ./model { Label, Sample, focused_nodes, model_of, read_nodes, tree_of }
+import ./support/inputs { Label, Sample, model_of, tree_of }
+import ./support/readers { read_nodes }
+import ./support/tree_model { focused_nodes }
 
 fn profile() -> Tree<Text> {
   Tree<Text>.of_paths([

@@ -1,5 +1,7 @@
 import calltree { Tree }
-import ./model { Sample, inverted_nodes, model_of, read_nodes, tree_of }
+import ./support/inputs { Sample, model_of, tree_of }
+import ./support/readers { read_nodes }
+import ./support/tree_model { inverted_nodes }
 
 test "an inverted tree shows who leads to each label" {
   tree = Tree<Text>.of_paths([

@@ -1,5 +1,9 @@
 import calltree { Change, LabelRow, LabelTable, RowOrder, Tree, Weight, Weights }
-import ./model { Label, Link, Model, Sample, expected_label_rows, model_of, tree_of, weight_at }
+import ./support/inputs { Label, Model, Sample, model_of, tree_of }
+import ./support/table_model {
+  Link, expected_callees, expected_callers, expected_label_changes, expected_label_rows,
+}
+import ./support/tree_model { weight_at }
 
 const most = Int.max_value()
 
@@ -132,7 +136,7 @@ pub fn check_table(paths: Model) {
   for row in table.rows() {
     expect table.find(row.label())?.label() == row.label()
     expect links(row)
-      == (model.expected_callers(paths, row.label()), model.expected_callees(paths, row.label()))
+      == (expected_callers(paths, row.label()), expected_callees(paths, row.label()))
   }
 }
 
@@ -173,5 +177,5 @@ test "the shares split a row's total, and a call's total is the same from either
 
 test "each label of either table is compared once" (a: List<Sample>, b: List<Sample>) {
   expect tree_of(a).label_table().compare(tree_of(b).label_table())
-    == model.expected_label_changes(model_of(a), model_of(b))
+    == expected_label_changes(model_of(a), model_of(b))
 }

@@ -2,7 +2,9 @@
 // in the same order, and expect every operation to give what it does for Ints.
 
 import calltree { LabelTable, Order, RowOrder, Tree }
-import ./model { Label, TreeNode, Sample, model_of, tree_of, walked_nodes }
+import ./support/inputs { Label, Sample, model_of, tree_of }
+import ./support/readers { walked_nodes }
+import ./support/tree_model { TreeNode }
 
 data Frame { file: Text, line: Int }
 

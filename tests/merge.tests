@@ -1,5 +1,7 @@
 import calltree { Builder, TooHeavy, Tree }
-import ./model { Sample, expected_nodes, model_of, read_nodes, tree_of }
+import ./support/inputs { Sample, model_of, tree_of }
+import ./support/readers { read_nodes }
+import ./support/tree_model { expected_nodes }
 
 test "a merge adds the weights of shared paths, and keeps the others" {
   monday = Tree<Text>.of_paths([(["food"], 3), (["rent"], 0)])

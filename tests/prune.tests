@@ -1,7 +1,8 @@
 import calltree { Tree }
-import ./model {
-  Label, Sample, expected_nodes, is_prefix, model_of, pruned_nodes, rewritten_nodes, read_nodes,
-  total_under, tree_of,
+import ./support/inputs { Label, Sample, model_of, tree_of }
+import ./support/readers { read_nodes }
+import ./support/tree_model {
+  expected_nodes, is_prefix, pruned_nodes, rewritten_nodes, total_under,
 }
 
 fn spending() -> Tree<Text> {

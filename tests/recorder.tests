@@ -1,5 +1,7 @@
-import calltree { EventError, Recorder, TooHeavy, Unfinished, Weight }
-import ./model { Label, Model, expected_nodes, read_nodes }
+import calltree { EventError, Recorder, TooHeavy, Unfinished }
+import ./support/inputs { Label, Model }
+import ./support/readers { read_nodes }
+import ./support/tree_model { expected_nodes }
 
 test "a span's self weight leaves out its children, and idle time isn't counted" {
   var recorder = Recorder<Text>.new()

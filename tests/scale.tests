@@ -1,5 +1,8 @@
 import calltree { ScaleError, Tree, Weight }
-import ./model { Model, Sample, expected_nodes, model_of, read_nodes, tree_of }
+import ./support/inputs { Model, Sample, model_of, tree_of }
+import ./support/readers { read_nodes }
+import ./support/rounding_model { nearest }
+import ./support/tree_model { expected_nodes, scaled_nodes }
 
 const most = Int.max_value()
 
@@ -97,14 +100,14 @@ pub fn check_scaling(paths: Model, numerator: Weight, denominator: Weight) {
     return
   }
 
-  if model.nearest(tree.total(), numerator, denominator) > most {
+  if nearest(tree.total(), numerator, denominator) > most {
     expect tree.scaled(numerator, denominator) fails :too_heavy
     return
   }
 
   scaled = tree.scaled(numerator, denominator)
   found = read_nodes(scaled)
-  expect found == model.scaled_nodes(paths, numerator, denominator)
+  expect found == scaled_nodes(paths, numerator, denominator)
 
   // Building it again works its totals out afresh.
   expect Tree<Int>.of_paths(scaled.weighted_paths()) == scaled

@@ -1,6 +1,9 @@
 import calltree { LabelTable, RowOrder, Tree, Weight }
 import ./label_table { calls, parsed, ranking, shown }
-import ./model { Sample, Table, read_table, tree_of }
+import ./support/inputs { Sample, tree_of }
+import ./support/readers { read_table }
+import ./support/rounding_model { nearest }
+import ./support/table_model { Table, scaled_table }
 
 const most = Int.max_value()
 const shared_work: List<Text> = ["alloc", "lock", "write"]
@@ -194,8 +197,8 @@ pub fn check_table_scaling(
   after = read_table(scaled)
   check_is_close(before, after, numerator, denominator)
   check_adds_up(after)
-  expect after.grand_total() == model.nearest(before.grand_total(), numerator, denominator)
-  expect after == model.scaled_table(before, numerator, denominator)
+  expect after.grand_total() == nearest(before.grand_total(), numerator, denominator)
+  expect after == scaled_table(before, numerator, denominator)
   scaled
 }
 

@@ -4,9 +4,15 @@
 import calltree { Builder, Tree, Weight }
 import random
 import ./label_table { check_table }
-import ./model { Model, expected_nodes, rewritten_nodes, read_nodes }
 import ./scale { check_scaling }
 import ./scale_table { check_table_scaling }
+import ./support/inputs { Model }
+import ./support/readers { read_nodes, walked_nodes }
+import ./support/table_model { expected_label_changes }
+import ./support/tree_model {
+  expected_changes, expected_nodes, focused_nodes, heaviest_first_nodes, inverted_nodes,
+  pruned_nodes, rewritten_nodes, without_loops, without_repeats,
+}
 
 // Paths are drawn from `labels` labels, and weights from 0 to `heaviest`.
 table Kind | paths: Size | longest: Size | labels: Int | heaviest: Int {
@@ -67,8 +73,8 @@ test "both walks agree with the model" (seed: u64) {
   var rng = random.new(seed)
   paths = draw(each(Kind.all), edit rng)
   tree = Tree<Int>.of_paths(paths)
-  expect model.walked_nodes(tree, :by_label) == expected_nodes(paths)
-  expect model.walked_nodes(tree, :heaviest_first) == model.heaviest_first_nodes(paths)
+  expect walked_nodes(tree, :by_label) == expected_nodes(paths)
+  expect walked_nodes(tree, :heaviest_first) == heaviest_first_nodes(paths)
 }
 
 test "any split of the paths merges back in any order" (seed: u64) {
@@ -95,7 +101,7 @@ test "pruning agrees with the model" (seed: u64) {
 
   // The threshold is some node's total, or just over it.
   min_total = (try rng.choice(read_nodes(tree))).total + rng.below(2)
-  expect read_nodes(tree.pruned(min_total)) == model.pruned_nodes(paths, min_total)
+  expect read_nodes(tree.pruned(min_total)) == pruned_nodes(paths, min_total)
   depth = rng.between(0, kind.longest)
   expect read_nodes(tree.pruned_to_depth(depth))
     == rewritten_nodes(paths, path => copy path.first_items(depth))
@@ -108,12 +114,12 @@ test "inverting, focusing and collapsing agree with the model" (seed: u64) {
   var rng = random.new(seed)
   paths = draw(each(Kind.all), edit rng)
   tree = Tree<Int>.of_paths(paths)
-  expect read_nodes(tree.inverted()) == model.inverted_nodes(paths)
+  expect read_nodes(tree.inverted()) == inverted_nodes(paths)
   label = some_label(paths, edit rng)
   focus = tree.focused(label)
-  expect (read_nodes(focus.tree), read_nodes(focus.left_out)) == model.focused_nodes(paths, label)
-  expect read_nodes(tree.collapsed()) == rewritten_nodes(paths, model.without_loops)
-  expect read_nodes(tree.collapsed_direct()) == rewritten_nodes(paths, model.without_repeats)
+  expect (read_nodes(focus.tree), read_nodes(focus.left_out)) == focused_nodes(paths, label)
+  expect read_nodes(tree.collapsed()) == rewritten_nodes(paths, without_loops)
+  expect read_nodes(tree.collapsed_direct()) == rewritten_nodes(paths, without_repeats)
 }
 
 test "a comparison agrees with the model" (seed: u64) {
@@ -122,9 +128,9 @@ test "a comparison agrees with the model" (seed: u64) {
   before = paths.filter(_ => rng.chance(0.7))
   after = paths.filter(_ => rng.chance(0.7))
   expect Tree<Int>.of_paths(before).compare(Tree<Int>.of_paths(after))
-    == model.expected_changes(before, after)
+    == expected_changes(before, after)
   expect Tree<Int>.of_paths(before).label_table().compare(Tree<Int>.of_paths(after).label_table())
-    == model.expected_label_changes(before, after)
+    == expected_label_changes(before, after)
 }
 
 test "a table by label agrees with the model" (seed: u64) {

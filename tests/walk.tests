@@ -1,7 +1,7 @@
 import calltree { Tree }
-import ./model {
-  TreeNode, Sample, expected_nodes, heaviest_first_nodes, model_of, tree_of, walked_nodes,
-}
+import ./support/inputs { Sample, model_of, tree_of }
+import ./support/readers { walked_nodes }
+import ./support/tree_model { TreeNode, expected_nodes, heaviest_first_nodes }
 
 test "a walk visits each node once, in dictionary order" (samples: List<Sample>) {
   var visited = List<TreeNode>()

@@ -1,0 +1,16 @@
+// What the tests give to the package.
+
+import calltree { Tree, Weight }
+
+// There are few labels, so that generated paths often overlap and recur.
+pub type Label = Int where 0 <= it <= 3
+pub data Sample { path: List<Label>, weight: u8 }
+
+// The weighted paths that a tree is made from.
+pub type Model = List<(List<Int>, Weight)>
+
+pub fn model_of(samples: [Sample]) -> Model {
+  samples.map(sample => (sample.path.map(label => Int(label)), Weight(sample.weight)))
+}
+
+pub fn tree_of(samples: [Sample]) -> Tree<Int> { Tree<Int>.of_paths(model_of(samples)) }

@@ -1,0 +1,41 @@
+// Reads trees and tables through the package's public calls, into values that a test can compare.
+
+import calltree { LabelTable, Node, Order, Tree }
+import ./table_model { Link, Table, TableRow }
+import ./tree_model { TreeNode }
+
+// Returns what a caller finds by reading every row.
+pub fn read_table(table: LabelTable<Int>) -> Table {
+  Table {
+    root_self_weight: table.root_self_weight,
+    rows: table.rows().map(row => TableRow {
+      label: row.label(),
+      self_weight: row.self_weight(),
+      total: row.total(),
+      callers: row.callers()
+        .map(each => Link { label: each.label, total: each.total, share: each.share }),
+      callees: row.callees()
+        .map(each => Link { label: each.label, total: each.total, share: each.share }),
+    }),
+  }
+}
+
+// Returns what a walk visits.
+pub fn walked_nodes(tree: Tree<Int>, order: Order) -> List<TreeNode> {
+  var visited = List<TreeNode>()
+  tree.walk(order: order, visit: (path, node) => {
+    visited.push(TreeNode { path: copy path, self_weight: node.self_weight(), total: node.total() })
+  })
+
+  visited
+}
+
+// Returns what a caller finds by following `children` from the root.
+pub fn read_nodes(tree: Tree<Int>) -> List<TreeNode> { nodes_below(tree.root(), []) }
+
+fn nodes_below(node: Node<Int>, path: List<Int>) -> List<TreeNode> {
+  own = TreeNode { path, self_weight: node.self_weight(), total: node.total() }
+  [own] + node.children().flat_map(child => {
+    nodes_below(child, path + [child.label() else panic("only the root has no label")])
+  })
+}
