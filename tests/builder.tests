@@ -1,5 +1,5 @@
 import calltree { Builder, TooHeavy, Tree }
-import ./support/inputs { Label, Sample, model_of }
+import ./support/inputs { Frame, Label, Sample, model_of }
 import ./support/readers { read_nodes }
 import ./support/tree_model { expected_nodes }
 
@@ -32,10 +32,6 @@ test "a path that would overflow the total is refused, and leaves no nodes behin
   builder.add([2, 3], 1)
   expect builder.tree().total() == Int.max_value()
 }
-
-data Frame { file: Text, line: Int }
-
-Frame is Ordered
 
 test "a record can be a label, and its order is the children's order" {
   frames = [

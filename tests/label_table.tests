@@ -1,34 +1,8 @@
-import calltree { Change, LabelRow, LabelTable, RowOrder, Tree, Weight, Weights }
-import ./support/inputs { Label, Model, Sample, model_of, tree_of }
-import ./support/table_model {
-  Link, expected_callees, expected_callers, expected_label_changes, expected_label_rows,
-}
-import ./support/tree_model { weight_at }
-
-const most = Int.max_value()
-
-// A path's labels are separated by spaces.
-pub fn parsed(paths: [(Str, Weight)]) -> Tree<Text> {
-  Tree<Text>.of_paths(paths.map(((path, weight)) => (path.words().map(word => copy word), weight)))
-}
-
-// Shows each row as "label (self weight, total)".
-pub fn shown(table: LabelTable<Text>) -> List<Text> {
-  table.rows().map(row => "{row.label()} ({row.self_weight()}, {row.total()})")
-}
-
-// Shows a row as "callers > callees", with each as "label total/share".
-pub fn calls(table: LabelTable<Text>, label: Text) -> Text {
-  row = table.find(label) else return "no row"
-  callers =
-    row.callers().map(caller => "{caller.label else "(root)"} {caller.total}/{caller.share}")
-  callees = row.callees().map(callee => " {callee.label} {callee.total}/{callee.share}")
-  "{callers.join(", ")} >{callees.join(",")}"
-}
-
-pub fn ranking(table: LabelTable<Text>, order: RowOrder) -> Text {
-  table.rows(order).map(row => copy row.label()).join(" ")
-}
+import calltree { Change, RowOrder, Weight, Weights }
+import ./support/checks { check_table }
+import ./support/inputs { Label, Sample, model_of, most, parsed, tree_of }
+import ./support/readers { ranking, shown_calls, shown_rows }
+import ./support/table_model { expected_label_changes }
 
 test "a label gathers its weight from every path" {
   table = parsed([
@@ -41,11 +15,11 @@ test "a label gathers its weight from every path" {
     ("alloc", 1),
   ]).label_table()
   expect table.root_self_weight == 4
-  expect shown(table) == ["alloc (31, 31)", "draw (30, 40)", "main (5, 75)", "parse (10, 30)"]
-  expect calls(table, "alloc") == "parse 20/20, draw 10/10, (root) 1/1 >"
-  expect calls(table, "draw") == "main 40/40 > alloc 10/10"
-  expect calls(table, "main") == "(root) 75/75 > draw 40/40, parse 30/30"
-  expect calls(table, "parse") == "main 30/30 > alloc 20/20"
+  expect shown_rows(table) == ["alloc (31, 31)", "draw (30, 40)", "main (5, 75)", "parse (10, 30)"]
+  expect shown_calls(table, "alloc") == "parse 20/20, draw 10/10, (root) 1/1 >"
+  expect shown_calls(table, "draw") == "main 40/40 > alloc 10/10"
+  expect shown_calls(table, "main") == "(root) 75/75 > draw 40/40, parse 30/30"
+  expect shown_calls(table, "parse") == "main 30/30 > alloc 20/20"
   expect ranking(table, :by_total) == "main draw alloc parse"
   expect ranking(table, :by_self_weight) == "alloc draw parse main"
 }
@@ -53,30 +27,30 @@ test "a label gathers its weight from every path" {
 test "a label that calls itself counts once" {
   tree = parsed([("f", 1), ("f f", 2), ("f f f", 4), ("f f f g", 8)])
   (table, folded) = (tree.label_table(), tree.collapsed_direct().label_table())
-  expect shown(table) == ["f (7, 15)", "g (8, 8)"]
-  expect calls(table, "f") == "(root) 15/15, f 14/0 > f 14/0, g 8/8"
-  expect calls(table, "g") == "f 8/8 >"
-  expect shown(folded) == shown(table)
-  expect calls(folded, "f") == "(root) 15/15 > g 8/8"
-  expect calls(folded, "g") == "f 8/8 >"
+  expect shown_rows(table) == ["f (7, 15)", "g (8, 8)"]
+  expect shown_calls(table, "f") == "(root) 15/15, f 14/0 > f 14/0, g 8/8"
+  expect shown_calls(table, "g") == "f 8/8 >"
+  expect shown_rows(folded) == shown_rows(table)
+  expect shown_calls(folded, "f") == "(root) 15/15 > g 8/8"
+  expect shown_calls(folded, "g") == "f 8/8 >"
 }
 
 test "labels that call each other count once, and a collapse can lower their totals" {
   tree = parsed([("a b a c", 10), ("a b a b", 3), ("b a", 5)])
   table = tree.label_table()
-  expect shown(table) == ["a (5, 18)", "b (3, 18)", "c (10, 10)"]
-  expect calls(table, "a") == "b 18/5, (root) 13/13 > b 13/3, c 10/10"
-  expect calls(table, "b") == "a 13/13, (root) 5/5 > a 18/15"
-  expect calls(table, "c") == "a 10/10 >"
+  expect shown_rows(table) == ["a (5, 18)", "b (3, 18)", "c (10, 10)"]
+  expect shown_calls(table, "a") == "b 18/5, (root) 13/13 > b 13/3, c 10/10"
+  expect shown_calls(table, "b") == "a 13/13, (root) 5/5 > a 18/15"
+  expect shown_calls(table, "c") == "a 10/10 >"
   expect ranking(table, :by_total) == "a b c" and ranking(table, :by_self_weight) == "c a b"
-  expect shown(tree.collapsed().label_table())[1] == "b (3, 8)"
+  expect shown_rows(tree.collapsed().label_table())[1] == "b (3, 8)"
 }
 
 test "ties go by label, and a weightless label isn't an absent one" {
   table = parsed([("x", 2), ("b x", 2), ("a x", 2), ("x z", 0)]).label_table()
-  expect shown(table) == ["a (0, 2)", "b (0, 2)", "x (6, 6)", "z (0, 0)"]
-  expect calls(table, "x") == "(root) 2/2, a 2/2, b 2/2 > z 0/0"
-  expect calls(table, "z") == "x 0/0 >"
+  expect shown_rows(table) == ["a (0, 2)", "b (0, 2)", "x (6, 6)", "z (0, 0)"]
+  expect shown_calls(table, "x") == "(root) 2/2, a 2/2, b 2/2 > z 0/0"
+  expect shown_calls(table, "z") == "x 0/0 >"
   expect table.find("z")?.total() == 0 and table.find("q") is none
   expect ranking(table, each(:by_total, :by_self_weight)) == "x a b z"
 }
@@ -90,9 +64,9 @@ test "a tree with no labels has no rows" {
 
 test "the largest weight can recur" {
   table = parsed([("a b a b a", most)]).label_table()
-  expect shown(table) == ["a ({most}, {most})", "b (0, {most})"]
-  expect calls(table, "a") == "(root) {most}/{most}, b {most}/0 > b {most}/0"
-  expect calls(table, "b") == "a {most}/{most} > a {most}/{most}"
+  expect shown_rows(table) == ["a ({most}, {most})", "b (0, {most})"]
+  expect shown_calls(table, "a") == "(root) {most}/{most}, b {most}/0 > b {most}/0"
+  expect shown_calls(table, "b") == "a {most}/{most} > a {most}/{most}"
 }
 
 fn weights(self_weight: Weight, total: Weight) -> Weights { Weights { self_weight, total } }
@@ -116,37 +90,6 @@ test "the heaviest tables can be compared" {
   changes = parsed([("a a", most)]).label_table().compare(parsed([("b b", most)]).label_table())
   expect changes.map(((_, change)) => (change.self_change(), change.total_change()))
     == [(-most, -most), (most, most)]
-}
-
-pub fn check_table(paths: Model) {
-  table = Tree<Int>.of_paths(paths).label_table()
-  expect table.root_self_weight == weight_at(paths, [])
-  for order in RowOrder.all {
-    expected = expected_label_rows(paths).sorted_by(((label, self_weight, total)) => match order {
-      :by_label => (0, label)
-      :by_total => (-total, label)
-      :by_self_weight => (-self_weight, label)
-    })
-
-    expect table.rows(order)
-        .map(row => (copy row.label(), Int(row.self_weight()), Int(row.total())))
-      == expected
-  }
-
-  for row in table.rows() {
-    expect table.find(row.label())?.label() == row.label()
-    expect links(row)
-      == (expected_callers(paths, row.label()), expected_callees(paths, row.label()))
-  }
-}
-
-fn links(row: LabelRow<Int>) -> (List<Link>, List<Link>) {
-  (
-    row.callers()
-      .map(caller => Link { label: caller.label, total: caller.total, share: caller.share }),
-    row.callees()
-      .map(callee => Link { label: callee.label, total: callee.total, share: callee.share }),
-  )
 }
 
 test "a table agrees with the model" (samples: List<Sample>) { check_table(model_of(samples)) }

@@ -2,13 +2,9 @@
 // in the same order, and expect every operation to give what it does for Ints.
 
 import calltree { LabelTable, Order, RowOrder, Tree }
-import ./support/inputs { Label, Sample, model_of, tree_of }
+import ./support/inputs { Frame, Label, Sample, model_of, tree_of }
 import ./support/readers { walked_nodes }
 import ./support/tree_model { TreeNode }
-
-data Frame { file: Text, line: Int }
-
-Frame is Ordered
 
 test "other types of label give the same trees as Ints" (
   a: List<Sample>,

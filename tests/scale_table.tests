@@ -1,11 +1,8 @@
 import calltree { LabelTable, RowOrder, Tree, Weight }
-import ./label_table { calls, parsed, ranking, shown }
-import ./support/inputs { Sample, tree_of }
-import ./support/readers { read_table }
-import ./support/rounding_model { nearest }
-import ./support/table_model { Table, scaled_table }
+import ./support/checks { check_table_scaling }
+import ./support/inputs { Sample, most, parsed, tree_of }
+import ./support/readers { ranking, read_table, shown_calls, shown_rows }
 
-const most = Int.max_value()
 const shared_work: List<Text> = ["alloc", "lock", "write"]
 
 // Each handler gives the same weight to each label of the shared work.
@@ -43,7 +40,7 @@ test "a run that's three times as long shows no change once it's scaled" {
 }
 
 test "a scaled tree's table still adds up the rounding of its nodes" {
-  expect shown(run(900, 1).scaled(1, 3).label_table()).filter(row => not row.starts_with("h"))
+  expect shown_rows(run(900, 1).scaled(1, 3).label_table()).filter(row => not row.starts_with("h"))
     == ["alloc (900, 900)", "lock (0, 0)", "write (0, 0)"]
 }
 
@@ -62,8 +59,9 @@ fn recursion() -> LabelTable<Text> {
 
 // Shows the root's self weight, and then each row with its callers and callees.
 fn in_full(table: LabelTable<Text>) -> List<Text> {
-  rows = table.rows()
-    .map(row => "{row.label()} ({row.self_weight()}, {row.total()}): {calls(table, row.label())}")
+  rows = table.rows().map(
+    row => "{row.label()} ({row.self_weight()}, {row.total()}): {shown_calls(table, row.label())}"
+  )
   ["{table.root_self_weight}"] + rows
 }
 
@@ -80,8 +78,8 @@ test "callers and callees are scaled too, and a scaled table scales again" {
 }
 
 test "a half rounds up, and a tie goes to the root and then by label" {
-  expect shown(parsed([("a", 5)]).label_table().scaled(1, 2)) == ["a (3, 3)"]
-  expect shown(parsed([("a", 1), ("b", 1), ("c", 1)]).label_table().scaled(4, 3))
+  expect shown_rows(parsed([("a", 5)]).label_table().scaled(1, 2)) == ["a (3, 3)"]
+  expect shown_rows(parsed([("a", 1), ("b", 1), ("c", 1)]).label_table().scaled(4, 3))
     == ["a (2, 2)", "b (1, 1)", "c (1, 1)"]
   expect in_full(parsed([("", 1), ("a", 1)]).label_table().scaled(1, 2))
     == ["1", "a (0, 0): (root) 1/0 >"]
@@ -89,13 +87,13 @@ test "a half rounds up, and a tie goes to the root and then by label" {
 
 test "the order follows the new numbers" {
   table = parsed([("a", 29), ("b", 31)]).label_table()
-  expect shown(table.scaled(1, 10)) == ["a (3, 3)", "b (3, 3)"]
+  expect shown_rows(table.scaled(1, 10)) == ["a (3, 3)", "b (3, 3)"]
   order = each(RowOrder.by_total, RowOrder.by_self_weight)
   expect ranking(table, order) == "b a" and ranking(table.scaled(1, 10), order) == "a b"
 
   called = parsed([("a x", 29), ("b x", 31), ("x a", 29), ("x b", 31)]).label_table()
-  expect calls(called, "x") == "(root) 60/60, b 31/31, a 29/29 > b 31/31, a 29/29"
-  expect calls(called.scaled(1, 10), "x") == "(root) 6/6, a 3/3, b 3/3 > a 3/3, b 3/3"
+  expect shown_calls(called, "x") == "(root) 60/60, b 31/31, a 29/29 > b 31/31, a 29/29"
+  expect shown_calls(called.scaled(1, 10), "x") == "(root) 6/6, a 3/3, b 3/3 > a 3/3, b 3/3"
 }
 
 test "one changes nothing, and zero keeps the rows, callers and callees" {
@@ -117,8 +115,8 @@ test "a denominator of 0 is refused" {
 
 test "the largest weight scales exactly" {
   table = parsed([("a", most)]).label_table()
-  expect shown(table.scaled(most, most)) == ["a ({most}, {most})"]
-  expect shown(table.scaled(2, 3)) == ["a (6148914691236517205, 6148914691236517205)"]
+  expect shown_rows(table.scaled(most, most)) == ["a ({most}, {most})"]
+  expect shown_rows(table.scaled(2, 3)) == ["a (6148914691236517205, 6148914691236517205)"]
   expect table.scaled(2, 1) fails :too_heavy
 }
 
@@ -133,73 +131,9 @@ test "a total can end up above the grand total, and then it has to fit too" {
   // `a` has the largest self weight, which rounds up, and its callee's share is exactly 1.
   table = parsed([("a", 4), ("a b", 3), ("a b c", 3), ("a b d", 3), ("a b e", 1)]).label_table()
   scaled = table.scaled(1, 10)
-  expect shown(scaled) == ["a (1, 2)", "b (0, 1)", "c (0, 0)", "d (0, 0)", "e (0, 0)"]
-  expect shown(scaled.scaled(most, 2))[0] == "a ({most / 2 + 1}, {most})"
+  expect shown_rows(scaled) == ["a (1, 2)", "b (0, 1)", "c (0, 0)", "d (0, 0)", "e (0, 0)"]
+  expect shown_rows(scaled.scaled(most, 2))[0] == "a ({most / 2 + 1}, {most})"
   expect scaled.scaled(most, 1) fails :too_heavy
-}
-
-// Lists every number in a table, each under a name that says where it is.
-fn numbers(table: Table) -> List<(Text, Int)> {
-  var found: List<(Text, Int)> = [("the root", table.root_self_weight)]
-  for row in table.rows {
-    found.push(("{row.label} self", row.self_weight))
-    found.push(("{row.label} total", row.total))
-    for (way, links) in [("from", row.callers), ("to", row.callees)] {
-      for link in links {
-        name = "{row.label} {way} {link.label.map(label => "{label}") else "the root"}"
-        found.push(("{name} total", link.total))
-        found.push(("{name} share", link.share))
-      }
-    }
-  }
-
-  found.sorted()
-}
-
-fn check_is_close(table: Table, scaled: Table, numerator: Weight, denominator: Weight) {
-  (before, after) = (numbers(table), numbers(scaled))
-  expect after.map(((name, _)) => name) == before.map(((name, _)) => name)
-  for at, (_, number) in before {
-    expect (i128(after[at].1) * denominator - i128(number) * numerator).abs() < denominator
-  }
-}
-
-fn check_adds_up(table: Table) {
-  for row in table.rows {
-    expect row.callers.sum(caller => caller.share) == row.total
-    expect row.self_weight + row.callees.sum(callee => callee.share) == row.total
-    for callee in row.callees {
-      other = table.rows.first_where(each => each.label == callee.label) else panic("it has no row")
-      expect other.callers.first_where(caller => caller.label == row.label)?.total == callee.total
-    }
-  }
-}
-
-// Returns the scaled table, or none if the call was right to fail.
-pub fn check_table_scaling(
-  table: LabelTable<Int>,
-  numerator: Weight,
-  denominator: Weight,
-) -> LabelTable<Int>? {
-  if denominator == 0 {
-    expect table.scaled(numerator, denominator) fails :zero_denominator
-    return none
-  }
-
-  before = read_table(table)
-  totals = [before.grand_total()] + before.rows.map(row => row.total)
-  if totals.any(total => i128(total) * numerator > i128(most) * denominator) {
-    expect table.scaled(numerator, denominator) fails :too_heavy
-    return none
-  }
-
-  scaled = table.scaled(numerator, denominator)
-  after = read_table(scaled)
-  check_is_close(before, after, numerator, denominator)
-  check_adds_up(after)
-  expect after.grand_total() == nearest(before.grand_total(), numerator, denominator)
-  expect after == scaled_table(before, numerator, denominator)
-  scaled
 }
 
 test "no number is a whole unit from its exact value, and they still add up" (
@@ -242,6 +176,6 @@ test "a tie between shares goes by label, whichever tree the table came from" {
     (parsed(paths).label_table(), parsed(paths + [("b x", 0), ("y d", 0)]).label_table())
   expect in_full(twin) == in_full(table)
   expect in_full(twin.scaled(1, 2)) == in_full(table.scaled(1, 2))
-  expect calls(twin.scaled(1, 2), "x") == "a 1/1, b 1/0 >"
-  expect calls(twin.scaled(1, 2), "y") == "p 1/1, (root) 0/0 > c 1/1, d 1/0"
+  expect shown_calls(twin.scaled(1, 2), "x") == "a 1/1, b 1/0 >"
+  expect shown_calls(twin.scaled(1, 2), "y") == "p 1/1, (root) 0/0 > c 1/1, d 1/0"
 }

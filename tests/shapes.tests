@@ -3,9 +3,7 @@
 
 import calltree { Builder, Tree, Weight }
 import random
-import ./label_table { check_table }
-import ./scale { check_scaling }
-import ./scale_table { check_table_scaling }
+import ./support/checks { check_scaling, check_table, check_table_scaling }
 import ./support/inputs { Model }
 import ./support/readers { read_nodes, walked_nodes }
 import ./support/table_model { expected_label_changes }

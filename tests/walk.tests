@@ -1,15 +1,16 @@
 import calltree { Tree }
 import ./support/inputs { Sample, model_of, tree_of }
 import ./support/readers { walked_nodes }
-import ./support/tree_model { TreeNode, expected_nodes, heaviest_first_nodes }
+import ./support/tree_model { expected_nodes, heaviest_first_nodes }
 
 test "a walk visits each node once, in dictionary order" (samples: List<Sample>) {
-  var visited = List<TreeNode>()
-  tree_of(samples).walk((path, node) => {
-    visited.push(TreeNode { path: copy path, self_weight: node.self_weight(), total: node.total() })
-  })
+  (tree, expected) = (tree_of(samples), expected_nodes(model_of(samples)))
+  expect walked_nodes(tree, :by_label) == expected
 
-  expect visited == expected_nodes(model_of(samples))
+  // That's also the order if none is given.
+  var paths = List<List<Int>>()
+  tree.walk((path, _) => paths.push(copy path))
+  expect paths == expected.map(node => node.path)
 }
 
 test "a node knows its path and its parent" (samples: List<Sample>) {

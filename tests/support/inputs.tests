@@ -2,6 +2,13 @@
 
 import calltree { Tree, Weight }
 
+pub const most = Int.max_value()
+
+// A label that's a record.
+pub data Frame { file: Text, line: Int }
+
+Frame is Ordered
+
 // There are few labels, so that generated paths often overlap and recur.
 pub type Label = Int where 0 <= it <= 3
 pub data Sample { path: List<Label>, weight: u8 }
@@ -14,3 +21,8 @@ pub fn model_of(samples: [Sample]) -> Model {
 }
 
 pub fn tree_of(samples: [Sample]) -> Tree<Int> { Tree<Int>.of_paths(model_of(samples)) }
+
+// A path's labels are separated by spaces.
+pub fn parsed(paths: [(Str, Weight)]) -> Tree<Text> {
+  Tree<Text>.of_paths(paths.map(((path, weight)) => (path.words().map(word => copy word), weight)))
+}

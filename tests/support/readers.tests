@@ -1,24 +1,8 @@
 // Reads trees and tables through the package's public calls, into values that a test can compare.
 
-import calltree { LabelTable, Node, Order, Tree }
+import calltree { LabelTable, Node, Order, RowOrder, Tree }
 import ./table_model { Link, Table, TableRow }
 import ./tree_model { TreeNode }
-
-// Returns what a caller finds by reading every row.
-pub fn read_table(table: LabelTable<Int>) -> Table {
-  Table {
-    root_self_weight: table.root_self_weight,
-    rows: table.rows().map(row => TableRow {
-      label: row.label(),
-      self_weight: row.self_weight(),
-      total: row.total(),
-      callers: row.callers()
-        .map(each => Link { label: each.label, total: each.total, share: each.share }),
-      callees: row.callees()
-        .map(each => Link { label: each.label, total: each.total, share: each.share }),
-    }),
-  }
-}
 
 // Returns what a walk visits.
 pub fn walked_nodes(tree: Tree<Int>, order: Order) -> List<TreeNode> {
@@ -38,4 +22,49 @@ fn nodes_below(node: Node<Int>, path: List<Int>) -> List<TreeNode> {
   [own] + node.children().flat_map(child => {
     nodes_below(child, path + [child.label() else panic("only the root has no label")])
   })
+}
+
+// Returns each node's path, self weight and total.
+pub fn shown_nodes(tree: Tree<Text>) -> List<(Text, Int, Int)> {
+  var found = List<(Text, Int, Int)>()
+  tree.walk((path, node) => {
+    found.push((path.join(" "), node.self_weight(), node.total()))
+  })
+
+  found
+}
+
+// Returns what a caller finds by reading every row.
+pub fn read_table(table: LabelTable<Int>) -> Table {
+  Table {
+    root_self_weight: table.root_self_weight,
+    rows: table.rows().map(row => TableRow {
+      label: row.label(),
+      self_weight: row.self_weight(),
+      total: row.total(),
+      callers: row.callers()
+        .map(each => Link { label: each.label, total: each.total, share: each.share }),
+      callees: row.callees()
+        .map(each => Link { label: each.label, total: each.total, share: each.share }),
+    }),
+  }
+}
+
+// Shows each row as "label (self weight, total)".
+pub fn shown_rows(table: LabelTable<Text>) -> List<Text> {
+  table.rows().map(row => "{row.label()} ({row.self_weight()}, {row.total()})")
+}
+
+// Shows a row as "callers > callees", with each as "label total/share".
+pub fn shown_calls(table: LabelTable<Text>, label: Text) -> Text {
+  row = table.find(label) else return "no row"
+  callers =
+    row.callers().map(caller => "{caller.label else "(root)"} {caller.total}/{caller.share}")
+  callees = row.callees().map(callee => " {callee.label} {callee.total}/{callee.share}")
+  "{callers.join(", ")} >{callees.join(",")}"
+}
+
+// Shows the rows' labels in an order, with spaces between them.
+pub fn ranking(table: LabelTable<Text>, order: RowOrder) -> Text {
+  table.rows(order).map(row => copy row.label()).join(" ")
 }
