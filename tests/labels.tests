@@ -1,9 +1,10 @@
 // The proofs are for Int and Text labels. These tests spell the model's four labels in other types,
 // in the same order, and expect every operation to give what it does for Ints.
 
-import calltree { LabelTable, Order, RowOrder, Tree }
+import calltree { Change, LabelTable, Order, RowOrder, Tree }
 import ./support/inputs { Frame, Label, Sample, model_of, tree_of }
-import ./support/readers { walked_nodes }
+import ./support/readers { read_row, walked_nodes }
+import ./support/table_model { TableRow }
 import ./support/tree_model { TreeNode }
 
 test "other types of label give the same trees as Ints" (
@@ -13,7 +14,7 @@ test "other types of label give the same trees as Ints" (
   min_total: u8,
 ) {
   expected = outcomes<Int>([0, 1, 2, 3], a, b, label, min_total)
-  expect expected[0] == walked_nodes(tree_of(a), :by_label)
+  expect expected.walks[0] == walked_nodes(tree_of(a), :by_label)
 
   expect outcomes<Text>(["", "\u{0}", "z", "é"], a, b, label, min_total) == expected
   expect outcomes<u64>([0, 1, 1 << 63, u64.max_value()], a, b, label, min_total) == expected
@@ -24,14 +25,21 @@ test "other types of label give the same trees as Ints" (
   expect outcomes(frames, a, b, label, min_total) == expected
 }
 
-// Returns the rows of each operation's result, with each label as its position in `names`.
+// The result of each operation, with each label as its position among the names.
+data Outcomes {
+  walks: List<List<TreeNode>>,
+  changes: List<(List<Int>, Change)>,
+  rows: List<List<TableRow>>,
+  label_changes: List<List<(Int, Change)>>,
+}
+
 fn outcomes<L: Key + Ordered + Copy + Owned>(
   names: [L],
   a: [Sample],
   b: [Sample],
   label: Label,
   min_total: u8,
-) -> List<List<TreeNode>> {
+) -> Outcomes {
   (tree, other) = (spelled(names, a), spelled(names, b))
   focus = tree.focused(names[label])
   trees = [
@@ -46,51 +54,15 @@ fn outcomes<L: Key + Ordered + Copy + Owned>(
     focus.left_out,
   ]
 
-  changes = tree.compare(other).map(((path, change)) => TreeNode {
-    path: positions(names, path),
-    self_weight: change.self_change(),
-    total: change.total_change(),
-  })
-
   tables = [tree.label_table(), tree.label_table().scaled(2, 7)]
-  trees.flat_map(made => Order.all.map(order => numbered_nodes(names, made, order)))
-    + [changes]
-    + tables.map(table => table_rows(names, table, other.label_table()))
-}
-
-// Flattens all that a table says into Rows. A caller's or a callee's has its share and its total.
-fn table_rows<L: Key + Ordered + Copy + Owned>(
-  names: [L],
-  table: LabelTable<L>,
-  other: LabelTable<L>,
-) -> List<TreeNode> {
-  var rows = List<TreeNode>()
-  for row in RowOrder.all.flat_map(order => table.rows(order)) {
-    rows.push(labeled_row(names, row.label(), row.self_weight(), row.total()))
-    for caller in row.callers() {
-      rows.push(labeled_row(names, caller.label, caller.share, caller.total))
-    }
-
-    for callee in row.callees() {
-      rows.push(labeled_row(names, callee.label, callee.share, callee.total))
-    }
+  Outcomes {
+    walks: trees.flat_map(made => Order.all.map(order => numbered_nodes(names, made, order))),
+    changes: tree.compare(other).map(((path, change)) => (positions(names, path), change)),
+    rows: tables.flat_map(table => RowOrder.all.map(order => numbered_rows(names, table, order))),
+    label_changes: tables.map(table => {
+      table.compare(other.label_table()).map(((name, change)) => (position(names, name), change))
+    }),
   }
-
-  for (label, change) in table.compare(other) {
-    rows.push(labeled_row(names, label, change.self_change(), change.total_change()))
-  }
-
-  rows
-}
-
-fn labeled_row<L: Equal>(names: [L], label: read L?, self_weight: Int, total: Int) -> TreeNode {
-  path = if label is some(name) {
-    [names.find(name) else panic("the table made up a label")]
-  } else {
-    List<Int>()
-  }
-
-  TreeNode { path, self_weight, total }
 }
 
 fn spelled<L: Key + Ordered + Copy + Owned>(names: [L], samples: [Sample]) -> Tree<L> {
@@ -102,15 +74,27 @@ fn numbered_nodes<L: Key + Ordered + Copy + Owned>(
   tree: Tree<L>,
   order: Order,
 ) -> List<TreeNode> {
-  var rows = List<TreeNode>()
+  var nodes = List<TreeNode>()
   tree.walk(order: order, visit: (path, node) => {
     total = tree.find(path)?.total() else panic("a walked path wasn't found")
-    rows.push(TreeNode { path: positions(names, path), self_weight: node.self_weight(), total })
+    nodes.push(TreeNode { path: positions(names, path), self_weight: node.self_weight(), total })
   })
 
-  rows
+  nodes
+}
+
+fn numbered_rows<L: Key + Ordered + Copy + Owned>(
+  names: [L],
+  table: LabelTable<L>,
+  order: RowOrder,
+) -> List<TableRow> {
+  table.rows(order).map(row => read_row(row, label => position(names, label)))
 }
 
 fn positions<L: Equal>(names: [L], path: [L]) -> List<Int> {
-  path.map(label => names.find(label) else panic("the tree made up a label"))
+  path.map(label => position(names, label))
+}
+
+fn position<L: Equal>(names: [L], label: L) -> Int {
+  names.find(label) else panic("the package made up a label")
 }

@@ -1,6 +1,6 @@
 // Reads trees and tables through the package's public calls, into values that a test can compare.
 
-import calltree { LabelTable, Node, Order, RowOrder, Tree }
+import calltree { LabelRow, LabelTable, Node, Order, RowOrder, Tree }
 import ./table_model { Link, Table, TableRow }
 import ./tree_model { TreeNode }
 
@@ -34,18 +34,32 @@ pub fn shown_nodes(tree: Tree<Text>) -> List<(Text, Int, Int)> {
   found
 }
 
-// Returns what a caller finds by reading every row.
+// Returns what a caller finds by reading every row, in the order of their labels.
 pub fn read_table(table: LabelTable<Int>) -> Table {
   Table {
     root_self_weight: table.root_self_weight,
-    rows: table.rows().map(row => TableRow {
-      label: row.label(),
-      self_weight: row.self_weight(),
-      total: row.total(),
-      callers: row.callers()
-        .map(each => Link { label: each.label, total: each.total, share: each.share }),
-      callees: row.callees()
-        .map(each => Link { label: each.label, total: each.total, share: each.share }),
+    rows: table.rows().map(row => read_row(row, label => label)),
+  }
+}
+
+// `number_of` returns the Int that stands for a label.
+pub fn read_row<L: Key + Ordered + Copy + Owned>(
+  row: LabelRow<L>,
+  number_of: fn(L) -> Int,
+) -> TableRow {
+  TableRow {
+    label: number_of(row.label()),
+    self_weight: row.self_weight(),
+    total: row.total(),
+    callers: row.callers().map(caller => Link {
+      label: caller.label.map(label => number_of(label)),
+      total: caller.total,
+      share: caller.share,
+    }),
+    callees: row.callees().map(callee => Link {
+      label: number_of(callee.label),
+      total: callee.total,
+      share: callee.share,
     }),
   }
 }
