@@ -1,5 +1,5 @@
 import calltree { Change, Tree, Weights }
-import ./support/inputs { Sample, model_of, tree_of }
+import ./support/inputs { Sample, model_of, parsed, tree_of }
 import ./support/tree_model { expected_changes, total_under, weight_at }
 
 test "a comparison shows what grew, went and came" {
@@ -10,6 +10,11 @@ test "a comparison shows what grew, went and came" {
     ((path, change)) => (path.join("/"), change.self_change(), change.total_change())
   ) == [("", 0, 5), ("bus", 1, 1), ("food", -2, 4), ("food/tea", 6, 6), ("rent", 0, 0)]
   expect changes[4].1 == Change { before: Weights { self_weight: 0, total: 0 }, after: none }
+}
+
+test "an empty tree still has a root to compare" {
+  (before, after) = (Weights { self_weight: 7, total: 7 }, Weights { self_weight: 0, total: 0 })
+  expect parsed([("", 7)]).compare(parsed([])) == [([], Change { before, after })]
 }
 
 test "the heaviest trees can be compared, though they couldn't be merged" {

@@ -46,6 +46,15 @@ test "labels that call each other count once, and a collapse can lower their tot
   expect shown_rows(tree.collapsed().label_table())[1] == "b (3, 8)"
 }
 
+test "pruning can lower a label's total" {
+  tree = parsed([("main draw", 10), ("main draw alloc", 4), ("main parse alloc", 6)])
+  expect shown_rows(tree.label_table())
+    == ["alloc (10, 10)", "draw (10, 14)", "main (0, 20)", "parse (0, 6)"]
+  pruned = tree.pruned(5).label_table()
+  expect shown_rows(pruned) == ["alloc (6, 6)", "draw (14, 14)", "main (0, 20)", "parse (0, 6)"]
+  expect shown_calls(pruned, "draw") == "main 14/14 >"
+}
+
 test "ties go by label, and a weightless label isn't an absent one" {
   table = parsed([("x", 2), ("b x", 2), ("a x", 2), ("x z", 0)]).label_table()
   expect shown_rows(table) == ["a (0, 2)", "b (0, 2)", "x (6, 6)", "z (0, 0)"]

@@ -1,4 +1,6 @@
 import calltree { Tree }
+import sim
+import tasks
 import ./support/inputs { Label, Sample, model_of, tree_of }
 import ./support/readers { read_nodes }
 import ./support/tree_model {
@@ -22,6 +24,16 @@ test "the root survives any pruning" {
 
 test "the largest Int can stand for no limit on depth" {
   expect spending().pruned_to_depth(Int.max_value()) == spending()
+}
+
+test "a negative depth panics" (samples: List<Sample>) {
+  tree = tree_of(samples)
+  depth = tree.root().path().size - 1  // This is -1, but only once the test runs.
+  sim.allow_panics(1)
+  expect tasks.isolated(() => tree.pruned_to_depth(depth).size()) fails tasks.StopReport {
+    reason: :panic,
+    ..,
+  }
 }
 
 test "only the children of survivors are asked about" {

@@ -1,6 +1,6 @@
 import calltree { EventError, Recorder, TooHeavy, Unfinished }
 import ./support/inputs { Label, Model }
-import ./support/readers { read_nodes }
+import ./support/readers { ranking, read_nodes, shown_calls, shown_rows }
 import ./support/tree_model { expected_nodes }
 
 test "a span's self weight leaves out its children, and idle time isn't counted" {
@@ -42,6 +42,26 @@ test "open spans appear only when the caller says when they end" {
   recorder.end("wait", 5)
   expect recorder.tree_at(recorder.latest).weighted_paths()
     == [(["main"], 4), (["main", "wait"], 1)]
+}
+
+test "two threads merge into one table, though one was cut off" {
+  var first = Recorder<Text>.new(), second = Recorder<Text>.new()
+  first.begin("main", 0)
+  first.begin("parse", 10)
+  first.end("parse", 40)
+  first.end("main", 50)
+  second.begin("worker", 5)
+  second.begin("parse", 20)
+  second.begin("alloc", 26)
+  expect second.end("parse", 30) fails :mismatched
+  expect second.latest == 26
+
+  tree = first.tree().merged(second.tree_at(second.latest))
+  expect tree.size() == 6 and tree.total() == 71
+  table = tree.label_table()
+  expect ranking(table, :by_total) == "main parse worker alloc"
+  expect shown_rows(table) == ["alloc (0, 0)", "main (20, 50)", "parse (36, 36)", "worker (15, 21)"]
+  expect shown_calls(table, "parse") == "main 30/30, worker 6/6 > alloc 0/0"
 }
 
 test "times may be any Ints, as long as the total fits" {

@@ -85,6 +85,27 @@ test "a half rounds up, and a tie goes to the root and then by label" {
     == ["1", "a (0, 0): (root) 1/0 >"]
 }
 
+test "a row's total rounds the other way if its callees' part would be a unit out" {
+  scaled = parsed([("a", 6), ("a b", 10), ("c", 7)]).label_table().scaled(1, 10)
+  expect shown_rows(scaled) == ["a (0, 1)", "b (1, 1)", "c (1, 1)"]
+  expect shown_calls(scaled, "a") == "(root) 2/1 > b 1/1"
+}
+
+test "a share can be above its call's total, and scaling again scales the gap" {
+  table = parsed([("a", 4), ("a b", 3), ("a b c", 3), ("a b d", 3), ("a b e", 1)]).label_table()
+  scaled = table.scaled(1, 10)
+  expect shown_calls(scaled, "a") == "(root) 1/2 > b 1/1"
+  expect shown_calls(scaled, "b") == "a 1/1 > c 0/1, d 0/0, e 0/0"
+  again = scaled.scaled(10, 1)
+  expect shown_rows(again)[..2] == ["a (10, 20)", "b (0, 10)"]
+  expect shown_calls(again, "a") == "(root) 10/20 > b 10/10"
+}
+
+test "a table with no rows scales its root" {
+  scaled = parsed([("", 7)]).label_table().scaled(1, 2)
+  expect scaled.rows().is_empty() and scaled.root_self_weight == 4
+}
+
 test "the order follows the new numbers" {
   table = parsed([("a", 29), ("b", 31)]).label_table()
   expect shown_rows(table.scaled(1, 10)) == ["a (3, 3)", "b (3, 3)"]

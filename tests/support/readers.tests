@@ -25,9 +25,9 @@ fn nodes_below(node: Node<Int>, path: List<Int>) -> List<TreeNode> {
 }
 
 // Returns each node's path, self weight and total.
-pub fn shown_nodes(tree: Tree<Text>) -> List<(Text, Int, Int)> {
+pub fn shown_nodes(tree: Tree<Text>, order: Order = :by_label) -> List<(Text, Int, Int)> {
   var found = List<(Text, Int, Int)>()
-  tree.walk((path, node) => {
+  tree.walk(order: order, visit: (path, node) => {
     found.push((path.join(" "), node.self_weight(), node.total()))
   })
 
