@@ -316,10 +316,10 @@ The claims are beside the code, and those about several calls are in proved.stet
 - That a collapse never shows one label leading straight to another unless it did.
 
 The tests compare each operation with a plain list of paths (tests/model.tests), on small generated
-trees and on wide, bushy, deep and heavy ones (tests/shapes.tests). test/large.stet runs the
+trees and on wide, bushy, deep and heavy ones (tests/shapes.tests). test/exercise_large_trees.stet runs the
 operations on trees a million nodes wide and deep, and checks their totals and their order.
-test/large_tables.stet checks every number in the tables of three such trees, and times them.
-test/large_scaling.stet does the same for scaling four trees, and test/large_table_scaling.stet for
+test/make_large_tables.stet checks every number in the tables of three such trees, and times them.
+test/scale_large_trees.stet does the same for scaling four trees, and test/scale_large_tables.stet for
 scaling three tables of a million rows. No time or memory is proved.
 test/installed.sh adds the package to another project, and runs a program there.
 slow/released.sh, which is run by hand, releases one that says `must only panic explicitly`.
