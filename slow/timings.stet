@@ -4,15 +4,9 @@
 
 import calltree { Builder, Tree, Weight }
 import random
+import ../test/support/timing { timed }
 
 const node_count = 1_000_000
-
-fn timed<T: Owned, E>(name: Str, work: fn() -> T fails E) -> T fails E {
-  start = Clock.monotonic()
-  answer = work()
-  Console.print("  {name.pad_end(18)}{(Clock.monotonic() - start).ms()} ms")
-  answer
-}
 
 // Each name has 35 bytes.
 fn name(number: u64) -> Text { "server::handlers::f{number.hex(16)}" }

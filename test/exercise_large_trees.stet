@@ -1,17 +1,13 @@
 // Times each operation on large trees of awkward shapes, and checks that no weight is lost and
 // that siblings are in order.
 
-import calltree { Builder, LabelRow, Order, Recorder, Tree }
+import calltree { Builder, Order, Recorder, Tree }
 import random
+import ./support/shares { shares_add_up }
+import ./support/timing { timed }
+import ./support/trees { chain }
 
 const node_count = 1_000_000
-
-fn timed<T: Owned, E>(name: Str, work: fn() -> T fails E) -> T fails E {
-  start = Clock.monotonic()
-  answer = work()
-  Console.print("  {name.pad_end(18)}{(Clock.monotonic() - start).ms()} ms")
-  answer
-}
 
 // Two million calls among 2,000 functions, each of which calls up to four others.
 fn busy_profile() -> Tree<Text> {
@@ -42,11 +38,7 @@ fn deep() -> Tree<Int> {
 }
 
 // Recursion with weight at every level, which is the worst case for inverting.
-fn recursion() -> Tree<Int> {
-  var recorder = Recorder<Int>.new()
-  for time in 0..5000 { recorder.begin(1, time) }
-  recorder.tree_at(5000)
-}
+fn recursion() -> Tree<Int> { chain(5000, 1, _ => 1) }
 
 // Checks that each node is found by its path, and is walked in its place among its siblings.
 fn check_order<L: Key + Ordered + Copy + Owned>(tree: Tree<L>, order: Order) {
@@ -68,11 +60,6 @@ fn check_order<L: Key + Ordered + Copy + Owned>(tree: Tree<L>, order: Order) {
   })
 
   if count != tree.size() { panic("the walk missed a node") }
-}
-
-fn shares_add_up<L: Key + Ordered + Copy + Owned>(row: LabelRow<L>) -> Bool {
-  row.callers().sum(caller => caller.share) == row.total()
-    and row.self_weight() + row.callees().sum(callee => callee.share) == row.total()
 }
 
 fn exercise<L: Key + Ordered + Copy + Owned>(tree: Tree<L>) {

@@ -1,6 +1,8 @@
 // Makes, reads and compares the tables of trees with a million nodes, and checks every number.
 
-import calltree { Builder, LabelRow, LabelTable, Recorder, RowOrder, Tree }
+import calltree { Builder, LabelRow, LabelTable, RowOrder, Tree }
+import ./support/timing { timed }
+import ./support/trees { chain }
 
 const node_count = 1_000_000
 
@@ -9,13 +11,6 @@ const time_limit = 30s
 
 // A caller's or a callee's label, total and share.
 type Link = (Int?, Int, Int)
-
-// One path, with a self weight of 1 on every node but the root.
-fn chain(label_at: fn(Int) -> Int) -> Tree<Int> {
-  var recorder = Recorder<Int>.new()
-  for time in 0..node_count { recorder.begin(label_at(time), time) }
-  recorder.tree_at(node_count)
-}
 
 fn fan_in() -> Tree<Int> {
   var builder = Builder<Int>.new()
@@ -32,21 +27,16 @@ fn is_row(row: LabelRow<Int>, weights: (Int, Int), callers: [Link], callees: [Li
 }
 
 fn check(name: Str, tree: Tree<Int>, row_count: Int, is_right: fn(LabelRow<Int>) -> Bool) {
-  start = Clock.monotonic()
-  table = tree.label_table()
-  made = Clock.monotonic()
-  if table.rows().size != row_count or not table.rows().all(is_right) { panic("a row is wrong") }
-  for order in RowOrder.all { check_order(table, order) }
-  changes = table.compare(table)
-  if changes.size != row_count or changes.any(((_, change)) => change.before != change.after) {
-    panic("a table differs from itself")
-  }
-
-  end = Clock.monotonic()
-  Console.print(
-    "{name.pad_end(14)}made in {(made - start).ms()} ms, read in {(end - made).ms()} ms"
-  )
-  if end - start > time_limit { panic("the table took too long") }
+  Console.print(name)
+  timed("made and read", limit: time_limit, work: () => {
+    table = timed("made", () => tree.label_table())
+    if table.rows().size != row_count or not table.rows().all(is_right) { panic("a row is wrong") }
+    for order in RowOrder.all { check_order(table, order) }
+    changes = table.compare(table)
+    if changes.size != row_count or changes.any(((_, change)) => change.before != change.after) {
+      panic("a table differs from itself")
+    }
+  })
 }
 
 fn check_order(table: LabelTable<Int>, order: RowOrder) {
@@ -61,7 +51,7 @@ fn check_order(table: LabelTable<Int>, order: RowOrder) {
 
 fn main() {
   (a, b) = (0, 1)
-  check("ALTERNATING", chain(at => at % 2), 2, row => {
+  check("ALTERNATING", chain(node_count, 1, at => at % 2), 2, row => {
     if row.label() == a {
       callers: List<Link> = [(none, 1_000_000, 1_000_000), (b, 999_998, 0)]
       is_row(row, (500_000, 1_000_000), callers, [(b, 999_999, 500_000)])
@@ -70,7 +60,7 @@ fn main() {
     }
   })
 
-  check("DISTINCT", chain(at => at + 1), node_count, row => {
+  check("DISTINCT", chain(node_count, 1, at => at + 1), node_count, row => {
     k = row.label()
     total = 1_000_001 - k
     callees: List<Link> = if k == node_count { [] } else { [(k + 1, total - 1, total - 1)] }

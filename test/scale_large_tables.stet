@@ -1,24 +1,23 @@
 // Scales tables with a million rows, and checks every number.
 
-import calltree { Builder, LabelRow, LabelTable, Recorder, Weight }
+import calltree { Builder, LabelRow, LabelTable, Weight }
 import random
+import ./support/shares { shares_add_up }
+import ./support/timing { timed }
+import ./support/trees { chain }
 
 const row_count = 1_000_000
 
 // This is far more than scaling takes, and far less than it would if it were quadratic.
 const time_limit = 10s
 
-fn timed<L: Key + Ordered + Copy + Owned>(
+fn scale_and_check<L: Key + Ordered + Copy + Owned>(
   name: Str,
   table: LabelTable<L>,
   numerator: Weight,
   denominator: Weight,
 ) -> LabelTable<L> {
-  start = Clock.monotonic()
-  scaled = table.scaled(numerator, denominator)
-  elapsed = Clock.monotonic() - start
-  Console.print("{name.pad_end(14)}scaled in {elapsed.ms()} ms")
-  if elapsed > time_limit { panic("scaling took too long") }
+  scaled = timed(name, () => table.scaled(numerator, denominator), time_limit)
   check(table, scaled, numerator, denominator)
   scaled
 }
@@ -57,17 +56,14 @@ fn check<L: Key + Ordered + Copy + Owned>(
       if error.abs() >= denominator { panic("a number is a whole unit out") }
     }
 
-    if row.callers().sum(caller => caller.share) != row.total()
-        or row.self_weight() + row.callees().sum(callee => callee.share) != row.total() {
-      panic("a row's shares don't add up")
-    }
+    if not shares_add_up(row) { panic("a row's shares don't add up") }
   }
 }
 
 fn ties() {
   var builder = Builder<Int>.new()
   for label in 1..=row_count { builder.add([label], 1) }
-  for row in timed("TIES", builder.tree().label_table(), 1, 3).rows() {
+  for row in scale_and_check("TIES", builder.tree().label_table(), 1, 3).rows() {
     expected = if row.label() <= 333_333 { 1 } else { 0 }
     if row.self_weight() != expected or row.total() != expected { panic("a tie went wrong") }
   }
@@ -82,18 +78,22 @@ fn hubs() {
     builder.add(["main", "server::handlers::{rng.next().hex(16)}", "alloc"], weight)
   }
 
-  _ = timed("HEAVY HUBS", builder.tree().label_table(), 5_700_357_409_661_599_243, Int.max_value())
+  _ = scale_and_check(
+    "HEAVY HUBS",
+    builder.tree().label_table(),
+    5_700_357_409_661_599_243,
+    Int.max_value(),
+  )
 }
 
 // One path, on which every row has a caller, a callee and a self weight.
-fn chain() {
-  var recorder = Recorder<Int>.new()
-  for time in 0..row_count { recorder.begin(time * 7919 % row_count, time) }
-  _ = timed("CHAIN", recorder.tree_at(row_count).label_table(), 2, 7)
+fn long_path() {
+  tree = chain(row_count, 1, at => at * 7919 % row_count)
+  _ = scale_and_check("CHAIN", tree.label_table(), 2, 7)
 }
 
 fn main() {
   ties()
   hubs()
-  chain()
+  long_path()
 }

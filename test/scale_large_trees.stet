@@ -1,7 +1,9 @@
 // Scales trees with a million nodes, and checks every number.
 
-import calltree { Builder, Recorder, Tree, Weight }
+import calltree { Builder, Tree, Weight }
 import random
+import ./support/timing { timed }
+import ./support/trees { chain }
 
 const node_count = 1_000_000
 
@@ -9,11 +11,7 @@ const node_count = 1_000_000
 const time_limit = 10s
 
 // The path `a b a b …`, with the same self weight on every node but the root.
-fn chain(weight: Weight) -> Tree<Int> {
-  var recorder = Recorder<Int>.new()
-  for at in 0..node_count { recorder.begin(at % 2, at * weight) }
-  recorder.tree_at(node_count * weight)
-}
+fn alternating(weight: Weight) -> Tree<Int> { chain(node_count, weight, at => at % 2) }
 
 // Each weight is on a top-level node, whose label is its position.
 fn fan(weights: [Weight]) -> Tree<Int> {
@@ -22,13 +20,8 @@ fn fan(weights: [Weight]) -> Tree<Int> {
   builder.tree()
 }
 
-fn timed(name: Str, tree: Tree<Int>, numerator: Weight, denominator: Weight) -> Tree<Int> {
-  start = Clock.monotonic()
-  scaled = tree.scaled(numerator, denominator)
-  elapsed = Clock.monotonic() - start
-  Console.print("{name.pad_end(14)}scaled in {elapsed.ms()} ms")
-  if elapsed > time_limit { panic("scaling took too long") }
-  scaled
+fn scale(name: Str, tree: Tree<Int>, numerator: Weight, denominator: Weight) -> Tree<Int> {
+  timed(name, () => tree.scaled(numerator, denominator), time_limit)
 }
 
 // `is_right` is given the path, self weight and total of each node but the root.
@@ -42,18 +35,18 @@ fn check(scaled: Tree<Int>, total: Int, is_right: fn([Int], Int, Int) -> Bool) {
 }
 
 fn main() {
-  check(timed("DEEP", chain(6), 2, 3), 4_000_000, (path, self_weight, total) => {
+  check(scale("DEEP", alternating(6), 2, 3), 4_000_000, (path, self_weight, total) => {
     self_weight == 4 and total == 4 * (node_count + 1 - path.size)
   })
 
   // Every self weight comes to a half. Every other one wins a tie with the total below it.
-  check(timed("DEEP HALVES", chain(1), 1, 2), 500_000, (path, self_weight, total) => {
+  check(scale("DEEP HALVES", alternating(1), 1, 2), 500_000, (path, self_weight, total) => {
     old_total = node_count + 1 - path.size
     self_weight == 1 - old_total % 2 and total == old_total / 2
   })
 
   ones = List<Weight>.filled(node_count, 1)
-  check(timed("WIDE TIES", fan(ones), 1, 1000), 1000, (path, self_weight, total) => {
+  check(scale("WIDE TIES", fan(ones), 1, 1000), 1000, (path, self_weight, total) => {
     self_weight == total and total == if path[0] < 1000 { 1 } else { 0 }
   })
 
@@ -62,7 +55,7 @@ fn main() {
   weights = List.filled_by(node_count, _ => Weight(rng.below(Int.max_value() / node_count)))
   (numerator, denominator) = (Weight(5_700_357_409_661_599_243), Weight(Int.max_value()))
   grand_total = weights.sum().mul_div(numerator, denominator, :half_up) else panic("it shrinks")
-  scaled = timed("WIDE HEAVY", fan(weights), numerator, denominator)
+  scaled = scale("WIDE HEAVY", fan(weights), numerator, denominator)
   check(scaled, grand_total, (path, self_weight, total) => {
     error = i128(total) * denominator - i128(weights[path[0]]) * numerator
     self_weight == total and error.abs() < denominator

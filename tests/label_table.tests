@@ -1,5 +1,5 @@
 import calltree { Change, RowOrder, Weight, Weights }
-import ./support/checks { check_table }
+import ./support/checks { check_adds_up, check_table }
 import ./support/inputs { Label, Sample, model_of, most, parsed, tree_of }
 import ./support/readers { ranking, shown_calls, shown_rows }
 import ./support/table_model { expected_label_changes }
@@ -116,15 +116,7 @@ test "the rows hold all the weight, and a total is what a focus keeps" (
 test "the shares split a row's total, and a call's total is the same from either end" (
   samples: List<Sample>,
 ) {
-  table = tree_of(samples).label_table()
-  for row in table.rows() {
-    expect row.callers().sum(caller => caller.share) == row.total()
-    expect row.self_weight() + row.callees().sum(callee => callee.share) == row.total()
-    for callee in row.callees() {
-      callers = (try table.find(callee.label)).callers()
-      expect callers.first_where(caller => caller.label == row.label())?.total == callee.total
-    }
-  }
+  check_adds_up(tree_of(samples).label_table())
 }
 
 test "each label of either table is compared once" (a: List<Sample>, b: List<Sample>) {

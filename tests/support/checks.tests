@@ -1,6 +1,7 @@
 // The checks that are run both on small generated trees and on those of shapes.tests.
 
 import calltree { LabelTable, RowOrder, Tree, Weight }
+import ../../test/support/shares { shares_add_up }
 import ./inputs { Model, most }
 import ./readers { read_nodes, read_table }
 import ./rounding_model { nearest }
@@ -80,7 +81,7 @@ pub fn check_table_scaling(
   scaled = table.scaled(numerator, denominator)
   after = read_table(scaled)
   check_is_close(before, after, numerator, denominator)
-  check_adds_up(after)
+  check_adds_up(scaled)
   expect after.grand_total() == nearest(before.grand_total(), numerator, denominator)
   expect after == scaled_table(before, numerator, denominator)
   scaled
@@ -112,13 +113,13 @@ fn check_is_close(table: Table, scaled: Table, numerator: Weight, denominator: W
   }
 }
 
-fn check_adds_up(table: Table) {
-  for row in table.rows {
-    expect row.callers.sum(caller => caller.share) == row.total
-    expect row.self_weight + row.callees.sum(callee => callee.share) == row.total
-    for callee in row.callees {
-      other = table.rows.first_where(each => each.label == callee.label) else panic("it has no row")
-      expect other.callers.first_where(caller => caller.label == row.label)?.total == callee.total
+// The shares split each row's total, and a call's total is the same from either end.
+pub fn check_adds_up(table: LabelTable<Int>) {
+  for row in table.rows() {
+    expect shares_add_up(row)
+    for callee in row.callees() {
+      callers = (table.find(callee.label) else panic("a callee has no row")).callers()
+      expect callers.first_where(caller => caller.label == row.label())?.total == callee.total
     }
   }
 }
