@@ -7,9 +7,10 @@ pub module
 
 must terminate
 
-part builder, calls, compare, label_table, recorder, reshape, scale, scale_table, tally, walk
-part proofs/calling, proofs/pruning, proofs/reshaping, proofs/scaling, proofs/shares
-part proofs/table_scaling, proofs/tallying, proofs/weights
+part builder, calls, compare, label_table, recorder, reshape, scale_error, scale_table, scale_tree
+part tally, walk
+part proofs/calling, proofs/pruning, proofs/reshaping, proofs/shares, proofs/table_scaling
+part proofs/tallying, proofs/tree_scaling, proofs/weights
 
 import ./internal/ancestors { is_key }
 import ./internal/loops
@@ -182,7 +183,8 @@ pub fn Node.children(self) -> List<Node<L>> {
   children
 }
 
-// Makes every tree. It puts each of `weights` on the path that `targets` has at the same position.
+// Makes a tree of the table's paths, and puts each of `weights` on the path that `targets` has at
+// the same position. Every tree comes from here but a scaled one, which keeps its source's shape.
 fn assemble<L: Key + Ordered + Copy + Owned>(
   table: PathTable<L>,
   targets: [Size],

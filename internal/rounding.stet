@@ -53,7 +53,7 @@ pub spec fn Fraction.is_total_around(
 
 // Scales a weight to the nearest whole number, with a half going up. Returns none if that doesn't
 // fit in an Int.
-pub fn Fraction.nearest(self, weight: Weight) -> Weight? {
+pub fn Fraction.checked_round(self, weight: Weight) -> Weight? {
   claim (result is none) == (2 * @error(weight, Int.max_value()) <= -@denominator)
   claim if result is some(rounded) { @is_nearest(weight, rounded) }
 
@@ -65,6 +65,15 @@ pub fn Fraction.fits(self, weight: Weight) -> Bool {
   claim result == (@error(weight, Int.max_value()) >= 0)
 
   i128(weight) * @numerator <= i128(Int.max_value()) * @denominator
+}
+
+// This is `checked_round`, for a weight that's known to fit.
+pub fn Fraction.round(self, weight: Weight) -> Weight {
+  proved require @fits(weight)
+  claim never panics
+  claim @is_nearest(weight, result)
+
+  @checked_round(weight) else panic("the weight fits")
 }
 
 // Scales a total, one part of which is already rounded. It goes to the nearest whole number, unless
@@ -166,15 +175,6 @@ fn put_at(edit weights: List<Weight>, positions: [Size], values: [Weight]) {
   claim every at in 0..weights.size { positions.has(at) or weights[at] == (old weights)[at] }
 
   for i, at in positions { weights[at] = values[i] }
-}
-
-// This is `nearest`, for a weight that's known to fit.
-pub fn Fraction.round(self, weight: Weight) -> Weight {
-  proved require @fits(weight)
-  claim never panics
-  claim @is_nearest(weight, result)
-
-  @nearest(weight) else panic("the weight fits")
 }
 
 fn Fraction.ceiling(self, weight: Weight) -> Weight {

@@ -1,7 +1,9 @@
 const half = Fraction { numerator: 1, denominator: 2 }
 const tenth = Fraction { numerator: 1, denominator: 10 }
 
-expect tenth.nearest(14) == 1 and tenth.nearest(15) == 2 and tenth.nearest(25) == 3
+expect tenth.checked_round(14) == 1
+  and tenth.checked_round(15) == 2
+  and tenth.checked_round(25) == 3
 
 test "the parts with the largest remainders round up" {
   expect tenth.apportion([93, 14, 2, 50], 15) == [9, 1, 0, 5]

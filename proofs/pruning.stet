@@ -70,7 +70,7 @@ proof fn heirs_make_a_pruning<L: Key + Ordered + Copy + Owned>(
     sum_differs_at(
       range_list(0, tree.size()),
       at,
-      node => share(tree.path(at), moved, tree.self_weights, node),
+      node => contribution(tree.path(at), moved, tree.self_weights, node),
       node => if is_inherited[node] { tree.self_weights[node] } else { 0 },
     )
     prove weight_on(tree.path(at), moved, tree.self_weights)

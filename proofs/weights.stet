@@ -2,7 +2,8 @@
 
 part of calltree
 
-spec fn share<L: Exact>(path: [L], paths: [List<L>], weights: [Int], at: Int) -> Int {
+// What one position adds to the sum in `weight_on`.
+spec fn contribution<L: Exact>(path: [L], paths: [List<L>], weights: [Int], at: Int) -> Int {
   if 0 <= at < paths.size and at < weights.size and paths[at] == path { weights[at] } else { 0 }
 }
 
@@ -22,8 +23,8 @@ proof fn weight_after_adding<L: Key + Ordered + Copy + Owned>(
     sum_differs_at(
       range_list(0, paths.size),
       at,
-      i => share(path, paths, weights, i),
-      i => share(path, paths, after, i),
+      i => contribution(path, paths, weights, i),
+      i => contribution(path, paths, after, i),
     )
   }
 }

@@ -3,7 +3,7 @@
 part of calltree
 
 // The node's scaled total has been shared out in full, and fairly.
-spec fn is_split<L: Key + Ordered + Copy + Owned>(
+spec fn is_node_scaled<L: Key + Ordered + Copy + Owned>(
   source: Tree<L>,
   fraction: Fraction,
   self_weights: [Weight],
@@ -19,7 +19,7 @@ spec fn is_split<L: Key + Ordered + Copy + Owned>(
     )
 }
 
-proof fn one_more_split<L: Key + Ordered + Copy + Owned>(
+proof fn one_more_scaled_node<L: Key + Ordered + Copy + Owned>(
   source: Tree<L>,
   fraction: Fraction,
   self_weights: [Weight],
@@ -31,12 +31,12 @@ proof fn one_more_split<L: Key + Ordered + Copy + Owned>(
   require at < source.size(), totals.size == source.shape.first_child[at]
   require shares.sum() == totals[at], fraction.is_fair(source.parts_of(at), shares)
   require every node, total in totals { fraction.is_close(source.totals[node], total) }
-  require every node in 0..at { is_split(source, fraction, self_weights, totals, node) }
+  require every node in 0..at { is_node_scaled(source, fraction, self_weights, totals, node) }
 
   claim shares[0] + (totals + shares[1..])[at + 1..].sum() == totals[at..].sum()
   claim every node, total in totals + shares[1..] { fraction.is_close(source.totals[node], total) }
   claim every node in 0..at + 1 {
-    is_split(source, fraction, self_weights + [shares[0]], totals + shares[1..], node)
+    is_node_scaled(source, fraction, self_weights + [shares[0]], totals + shares[1..], node)
   } by {
     (first, end) = (source.shape.first_child[node], source.shape.first_child[node + 1])
     prove (totals + shares[1..])[first..end]

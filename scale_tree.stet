@@ -2,19 +2,6 @@
 
 part of calltree
 
-pub type ScaleError =
-  | zero_denominator
-  | too_heavy  // A scaled total would be more than the largest Int.
-
-ScaleError is Shown {
-  fn text(self) -> Text {
-    match self {
-      :zero_denominator => "the denominator is 0"
-      :too_heavy => "{TooHeavy {}}"
-    }
-  }
-}
-
 // Returns a tree with the same paths, and each self weight and total times the fraction. They're
 // rounded to the nearest whole number, with a half going up, unless the totals then wouldn't add
 // up. In that case some round the other way, though never the grand total. To get rows by
@@ -43,7 +30,7 @@ pub fn Tree.scaled(self, numerator: Weight, denominator: Weight) -> Tree<L> fail
 
   if denominator == 0 { fail ScaleError.zero_denominator }
   fraction = Fraction { numerator, denominator }
-  grand_total = fraction.nearest(@total()) else fail ScaleError.too_heavy
+  grand_total = fraction.checked_round(@total()) else fail ScaleError.too_heavy
 
   // Each total is split from the root down. Adding up rounded self weights would add up their
   // errors too.
@@ -54,10 +41,10 @@ pub fn Tree.scaled(self, numerator: Weight, denominator: Weight) -> Tree<L> fail
       and totals[root] == grand_total
     invariant self_weights.sum() + totals[at..].sum() == grand_total
     invariant every node, total in totals { fraction.is_close(@totals[node], total) }
-    invariant every node in 0..at { is_split(self, fraction, self_weights, totals, node) }
+    invariant every node in 0..at { is_node_scaled(self, fraction, self_weights, totals, node) }
 
     shares = fraction.apportion(@parts(at), totals[at])
-    proof one_more_split(self, fraction, self_weights, totals, shares)
+    proof one_more_scaled_node(self, fraction, self_weights, totals, shares)
     self_weights.push(shares[0])
     totals.extend(shares[1..])
   }
