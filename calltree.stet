@@ -9,8 +9,8 @@ must terminate
 
 part builder, calls, compare, label_table, recorder, reshape, scale_error, scale_table, scale_tree
 part tally, walk
-part proofs/calling, proofs/pruning, proofs/reshaping, proofs/shares, proofs/table_scaling
-part proofs/tallying, proofs/tree_scaling, proofs/weights
+part proofs/calling, proofs/pruning, proofs/reshaping, proofs/sets, proofs/shares
+part proofs/table_scaling, proofs/tallying, proofs/tree_scaling, proofs/weights
 
 import ./internal/ancestors { is_key }
 import ./internal/loops

@@ -15,7 +15,7 @@ fn Tree.self_weights_by(self, keys: [Size?], count: Size) -> List<Weight> {
     invariant sums.size == count
       and sums.sum() + (if at > 0 { @self_weights[root] } else { 0 }) == @self_weights[..at].sum()
     invariant every key, sum in sums {
-      sum == sum_of_picked(@self_weights, keys.map(found => is_key(found, key)), at)
+      sum == sum_of_set(@self_weights, keys.map(found => is_key(found, key)), at)
     }
 
     if keys[at] is some(key) { sums[key] += weight }

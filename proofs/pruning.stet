@@ -74,8 +74,8 @@ proof fn heirs_make_a_pruning<L: Key + Ordered + Copy + Owned>(
       node => if is_inherited[node] { tree.self_weights[node] } else { 0 },
     )
     prove weight_on(tree.path(at), moved, tree.self_weights)
-      == tree.self_weights[at] + sum_of_picked(tree.self_weights, is_inherited, tree.size())
-    totals_of_picked(tree, is_inherited, tree.size())
+      == tree.self_weights[at] + sum_of_set(tree.self_weights, is_inherited, tree.size())
+    totals_of_set(tree, is_inherited, tree.size())
     totals_of_inherited(pruned, tree, at, is_inherited, tree.size())
   }
 }
@@ -97,65 +97,10 @@ proof fn totals_of_inherited<L: Key + Ordered + Copy + Owned>(
   }
 
   decreases end
-  claim sum_of_picked(tree.totals, is_inherited, end)
-    == sum_below_picked(tree, is_inherited, end) + pruned.lost_below(tree, at, end)
+  claim sum_of_set(tree.totals, is_inherited, end)
+    == sum_below_set(tree, is_inherited, end) + pruned.lost_below(tree, at, end)
 
   if end > 1 { totals_of_inherited(pruned, tree, at, is_inherited, end - 1) }
-}
-
-spec fn sum_of_picked(weights: [Int], is_picked: [Bool], end: Int) -> Int {
-  require end <= weights.size, end <= is_picked.size
-
-  range_list(0, end).sum(at => if is_picked[at] { weights[at] } else { 0 })
-}
-
-// The totals of the nodes before `end` whose parents are picked.
-spec fn sum_below_picked<L: Key + Ordered + Copy + Owned>(
-  tree: Tree<L>,
-  is_picked: [Bool],
-  end: Int,
-) -> Int {
-  require is_picked.size == tree.size(), end <= tree.size()
-
-  range_list(1, end)
-    .sum(at => if is_picked[tree.shape.parent_of(at)] { tree.totals[at] } else { 0 })
-}
-
-// The totals of any nodes are their self weights plus their children's totals.
-proof fn totals_of_picked<L: Key + Ordered + Copy + Owned>(
-  tree: Tree<L>,
-  is_picked: [Bool],
-  end: Int,
-) {
-  require is_picked.size == tree.size(), 0 <= end <= tree.size()
-  decreases end
-  claim sum_of_picked(tree.totals, is_picked, end)
-    == sum_of_picked(tree.self_weights, is_picked, end)
-      + sum_below_picked(tree, is_picked, tree.shape.first_child[end])
-
-  if end > 0 {
-    totals_of_picked(tree, is_picked, end - 1)
-    totals_of_children(tree, is_picked, end - 1, tree.shape.first_child[end])
-  }
-}
-
-proof fn totals_of_children<L: Key + Ordered + Copy + Owned>(
-  tree: Tree<L>,
-  is_picked: [Bool],
-  parent: Int,
-  end: Int,
-) {
-  spec first = tree.shape.first_child[parent]
-
-  require is_picked.size == tree.size(), 0 <= parent < tree.size()
-  require first <= end <= tree.shape.first_child[parent + 1]
-  decreases end
-
-  claim sum_below_picked(tree, is_picked, end)
-    == sum_below_picked(tree, is_picked, first)
-      + if is_picked[parent] { tree.totals[first..end].sum() } else { 0 }
-
-  if end > first { totals_of_children(tree, is_picked, parent, end - 1) }
 }
 
 proof fn child_is_no_heavier<L: Key + Ordered + Copy + Owned>(tree: Tree<L>, at: Int) {

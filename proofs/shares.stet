@@ -37,8 +37,8 @@ proof fn parts_add_up<L: Key + Ordered + Copy + Owned>(
 proof fn two_parts_add_up(weights: [Int], a: [Bool], b: [Bool], whole: [Bool]) {
   require a.size == b.size == whole.size == weights.size
   require every at in 0..weights.size { whole[at] == (a[at] or b[at]) and not (a[at] and b[at]) }
-  claim sum_of_picked(weights, whole, weights.size)
-    == sum_of_picked(weights, a, weights.size) + sum_of_picked(weights, b, weights.size)
+  claim sum_of_set(weights, whole, weights.size)
+    == sum_of_set(weights, a, weights.size) + sum_of_set(weights, b, weights.size)
 }
 
 // What comes straight before a label's first occurrence.

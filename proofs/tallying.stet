@@ -1,18 +1,6 @@
-// Terms and lemmas for the proofs of tally.stet. A set of paths is a Bool for each node.
+// Terms and lemmas for the proofs of tally.stet.
 
 part of calltree
-
-type PathSets = ProofOnly<List<List<Bool>>>
-
-spec fn Tree.paths_where(self, is_counted: fn([L]) -> Bool) -> List<Bool> {
-  @shape.paths().map(path => is_counted(path))
-}
-
-spec fn Tree.weight_of_set(self, set: [Bool]) -> Int {
-  require set.size == @size()
-
-  sum_of_picked(@self_weights, set, @size())
-}
 
 spec fn are_keys(keys: [Size?], size: Int, count: Int) -> Bool {
   keys.size == size and every key in keys { (key else -1) < count }
@@ -43,7 +31,7 @@ spec fn Tree.tallied(self, set: [Bool], end: Int) -> Int {
 
   require set.size == @size(), 1 <= end <= @size()
 
-  sum_of_picked(@totals, set, end) - sum_below_picked(self, set, end)
+  sum_of_set(@totals, set, end) - sum_below_set(self, set, end)
 }
 
 proof fn one_more_switch<L: Key + Ordered + Copy + Owned>(tree: Tree<L>, set: [Bool], at: Int) {
@@ -59,7 +47,7 @@ proof fn ends_of_tally<L: Key + Ordered + Copy + Owned>(tree: Tree<L>, set: [Boo
   claim tree.tallied(set, 1) == 0
   claim tree.tallied(set, tree.size()) == tree.weight_of_set(set)
 
-  totals_of_picked(tree, set, tree.size())
+  totals_of_set(tree, set, tree.size())
 }
 
 // A part of a tally is the whole tally of another set, in which each later node follows its parent.
