@@ -12,10 +12,14 @@ part tally, walk
 part proofs/calling, proofs/pruning, proofs/reshaping, proofs/sets, proofs/shares
 part proofs/table_scaling, proofs/tallying, proofs/tree_scaling, proofs/weights
 
-import ./internal/ancestors { is_key }
+import ./internal/ancestors
 import ./internal/loops
 import ./internal/paths { PathTable, Shape, root }
-import ./internal/rounding { Fraction, picked }
+import ./internal/positions {
+  are_keys, are_positions, each_sorted, is_key, is_rising, largest_first, picked, positions_by,
+  same_positions, sum_in_any_order,
+}
+import ./internal/rounding { Fraction }
 
 pub type Weight = Int where it >= 0
 

@@ -23,10 +23,10 @@ pub type LabelTable<L: Key + Ordered + Copy + Owned> {
   claim are_positions(@calls_to, @calls.map(weighed => some(weighed.call.callee)), @labels.size)
   claim are_positions(@calls_from, @calls.map(weighed => weighed.call.caller), @labels.size)
   claim every row, total in @totals {
-    total == sum_at(@calls.map(weighed => weighed.caller_share), @calls_to[row])
+    total == picked(@calls.map(weighed => weighed.caller_share), @calls_to[row]).sum()
       and total
         == @self_weights[row]
-          + sum_at(@calls.map(weighed => weighed.callee_share), @calls_from[row])
+          + picked(@calls.map(weighed => weighed.callee_share), @calls_from[row]).sum()
   }
 
 spec fn LabelTable.grand_total(self) -> Int { @root_self_weight + @self_weights.sum() }
@@ -75,9 +75,9 @@ pub fn Tree.label_table(self) -> LabelTable<L> {
   calls_to = positions_by(calls.map(weighed => some(weighed.call.callee)), labels.size)
   calls_from = positions_by(calls.map(weighed => weighed.call.caller), labels.size)
   prove every row, set in sets {
-    sum_at(calls.map(weighed => weighed.caller_share), calls_to[row]) == @weight_of_set(set)
+    picked(calls.map(weighed => weighed.caller_share), calls_to[row]).sum() == @weight_of_set(set)
       and @weight_of_set(@paths_ending_in(labels[row]))
-          + sum_at(calls.map(weighed => weighed.callee_share), calls_from[row])
+          + picked(calls.map(weighed => weighed.callee_share), calls_from[row]).sum()
         == @weight_of_set(set)
   } by {
     shares_split_total(self, calls, calls_to, calls_from, row)
@@ -99,18 +99,6 @@ fn Tree.row_numbers(self) -> List<Size?> {
   claim @are_rows(result)
 
   List<Size?>.filled_by(@size(), at => if at == root { none } else { @shape.label_number(at) })
-}
-
-// For each key below `count`, lists where it is among `keys`.
-fn positions_by(keys: [Size?], count: Size) -> List<List<Size>> {
-  claim are_positions(result, keys, count)
-
-  var positions = List<List<Size>>.filled(count, [])
-  for at in 0..keys.size {
-    if keys[at] is some(key) { positions[key].push(at) }
-  }
-
-  positions
 }
 
 // The order of a table's rows. The last two put the largest first, and ties go by label.
@@ -156,27 +144,12 @@ fn LabelTable.rows_at(self, numbers: [Size]) -> List<LabelRow<L>> {
   for done, at in numbers {
     invariant rows.size == done
       and every i, row in rows { identical(row.table, self) and row.at == numbers[i] }
-    invariant rows.sum(row => row.self_weight()) == sum_at(@self_weights, numbers[..done])
+    invariant rows.sum(row => row.self_weight()) == picked(@self_weights, numbers[..done]).sum()
 
     rows.push(LabelRow { table: self, at })
   }
 
   rows
-}
-
-// Returns the weights' positions. Those that tie stay in order.
-fn largest_first(weights: [Weight]) -> List<Size> {
-  claim is_permutation(result, range_list(0, weights.size))
-  claim every at in result { at < weights.size }
-  claim every at in 1..result.size {
-    (a, b) = (result[at - 1], result[at])
-    if weights[a] == weights[b] { a < b } else { weights[a] > weights[b] }
-  }
-
-  var positions = List<Size>.filled_by(weights.size, at => at)
-  prove positions == range_list(0, weights.size)
-  positions.sort_by_int(at => -weights[at])
-  positions
 }
 
 // Returns none if no path has the label. One that only has no weight still has a row.

@@ -98,7 +98,7 @@ fn LabelTable.scaled_caller_shares(
   claim never panics
   claim result.1.size == @calls.size
     and are_positions(result.0, @calls.map(weighed => some(weighed.call.callee)), @labels.size)
-  claim every row, total in totals { total == sum_at(result.1, result.0[row]) }
+  claim every row, total in totals { total == picked(result.1, result.0[row]).sum() }
   claim are_fair_by(
     fraction,
     result.0,
@@ -134,7 +134,10 @@ fn LabelTable.scaled_callee_shares(
   claim never panics
   claim result.1.size == @calls.size
     and are_positions(result.0, @calls.map(weighed => weighed.call.caller), @labels.size)
-  claim every row, total in totals { total == self_weights[row] + sum_at(result.1, result.0[row]) }
+  claim every row, total in totals {
+    total == self_weights[row] + picked(result.1, result.0[row]).sum()
+  }
+
   claim are_fair_by(
     fraction,
     result.0,
@@ -177,24 +180,6 @@ fn LabelTable.scaled_calls(
     caller_share: caller_shares[at],
     callee_share: callee_shares[at],
   })
-}
-
-// Sorts each list of positions by the keys that are at those positions.
-fn each_sorted(groups: [List<Size>], keys: [Int]) -> List<List<Size>> {
-  proved require every group in groups {
-    every at in group { at < keys.size }
-  }
-
-  claim never panics
-  claim result.size == groups.size and every number, group in result {
-    is_permutation(group, groups[number]) and is_rising(picked(keys, group))
-  }
-
-  groups.map(group => group.sorted_by(at => keys[at]))
-}
-
-spec fn is_rising(keys: [Int]) -> Bool {
-  every at in 1..keys.size { keys[at - 1] <= keys[at] }
 }
 
 // The table has the source's rows and calls, and each number is less than a unit from its exact

@@ -1,6 +1,7 @@
 // Searches above every node at once.
 
 import ./paths { Shape, root }
+import ./positions { is_key }
 
 // The nearest node, from this one up, that has the key, or else the root.
 pub spec fn nearest_from<L: Key + Ordered + Copy + Owned>(
@@ -16,8 +17,6 @@ pub spec fn nearest_from<L: Key + Ordered + Copy + Owned>(
   if node == root or is_key(keys[node], key) { return node }
   nearest_from(shape, keys, shape.parent_of(node), key)
 }
-
-pub spec fn is_key(found: Size?, key: Int) -> Bool { found is some(number) and number == key }
 
 pub spec fn is_found<L: Key + Ordered + Copy + Owned>(
   shape: Shape<L>,

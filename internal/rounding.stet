@@ -3,6 +3,7 @@
 part proofs/apportioning
 
 import ../calltree { Weight }
+import ./positions { are_groups, is_largest_first, largest_first, picked, put_at }
 
 pub data Fraction { numerator: Weight, denominator: Weight } where denominator > 0
 
@@ -154,29 +155,6 @@ pub spec fn Fraction.is_split(self, parts: [Int], total: Int, shares: [Int]) -> 
   shares.sum() == total and @is_fair(parts, shares)
 }
 
-// The groups list positions below `count`, and none of them twice.
-pub spec fn are_groups(groups: [List<Size>], count: Int) -> Bool {
-  every number, group in groups {
-    group.all_distinct(at => at) and every at in group {
-      at < count and every other in 0..groups.size { other == number or not groups[other].has(at) }
-    }
-  }
-}
-
-pub spec fn picked(weights: [Int], positions: [Int]) -> [Int] {
-  positions.map(at => weights.get(at) else 0)
-}
-
-fn put_at(edit weights: List<Weight>, positions: [Size], values: [Weight]) {
-  proved require positions.size == values.size and positions.all_distinct(at => at)
-  proved require every at in positions { at < weights.size }
-  claim never panics
-  claim weights.size == old weights.size and picked(weights, positions) == values
-  claim every at in 0..weights.size { positions.has(at) or weights[at] == (old weights)[at] }
-
-  for i, at in positions { weights[at] = values[i] }
-}
-
 fn Fraction.ceiling(self, weight: Weight) -> Weight {
   @floor(weight) + if @remainder(weight) > 0 { 1 } else { 0 }
 }
@@ -187,16 +165,4 @@ fn Fraction.floor(self, weight: Weight) -> Weight {
 
 fn Fraction.remainder(self, weight: Weight) -> Weight {
   Weight(i128(weight) * @numerator % @denominator)
-}
-
-// Returns the weights' positions. Those that tie stay in order.
-fn largest_first(weights: [Weight]) -> List<Size> {
-  claim never panics
-  claim is_largest_first(weights, result)
-
-  var order = List<Size>.filled_by(weights.size, at => at)
-  spec unsorted = order
-  order.sort_by_int(at => -weights[at])
-  prove every at in 0..weights.size { unsorted[at] == at and order.has(at) }
-  order
 }

@@ -133,19 +133,6 @@ proof fn nearest_finds_last_call<L: Key + Ordered + Copy + Owned>(
   }
 }
 
-// Each key's list has exactly its positions among `keys`, once each.
-spec fn are_positions(positions: [List<Size>], keys: [Size?], count: Int) -> Bool {
-  positions.size == count and every key, listed in positions {
-    listed.all_distinct(at => at)
-      and (every at in listed { at < keys.size and is_key(keys[at], key) })
-      and every at, found in keys {
-        if is_key(found, key) {
-          any other in listed { other == at }
-        }
-      }
-  }
-}
-
 proof fn labels_of_paths<L: Key + Ordered + Copy + Owned>(tree: Tree<L>, label: L) {
   claim tree.shape.all_labels().has(label) == any path in tree.shape.paths() { path.has(label) }
 
@@ -191,15 +178,4 @@ proof fn calls_of_paths<L: Key + Ordered + Copy + Owned>(
     prove not set[root]
     prove every at in 0..tree.size() { not set[at] }
   }
-}
-
-spec fn sum_at(weights: [Int], positions: [Int]) -> Int {
-  positions.sum(at => weights.get(at) else 0)
-}
-
-proof fn sum_in_any_order(weights: [Int], positions: [Int]) {
-  require is_permutation(positions, range_list(0, weights.size))
-  claim every at in positions { 0 <= at < weights.size }
-  claim positions.size == weights.size and every at in 0..weights.size { positions.has(at) }
-  claim sum_at(weights, positions) == weights.sum()
 }

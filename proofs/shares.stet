@@ -101,9 +101,9 @@ proof fn shares_split_total<L: Key + Ordered + Copy + Owned>(
   require are_positions(calls_from, calls.map(weighed => weighed.call.caller), labels.size)
 
   spec total = tree.weight_of_set(tree.paths_with(labels[row]))
-  claim sum_at(calls.map(weighed => weighed.caller_share), calls_to[row]) == total
+  claim picked(calls.map(weighed => weighed.caller_share), calls_to[row]).sum() == total
   claim tree.weight_of_set(tree.paths_ending_in(labels[row]))
-      + sum_at(calls.map(weighed => weighed.callee_share), calls_from[row])
+      + picked(calls.map(weighed => weighed.callee_share), calls_from[row]).sum()
     == total
 
   callers_split_total(tree, calls, calls_to[row].map(at => calls[at]), row)

@@ -2,17 +2,6 @@
 
 part of calltree
 
-// Putting each key's positions in another order changes nothing else about them.
-proof fn same_positions(groups: [List<Size>], sorted: [List<Size>], keys: [Size?], weights: [Int]) {
-  require are_positions(groups, keys, groups.size), sorted.size == groups.size
-  require every number, group in sorted { is_permutation(group, groups[number]) }
-  claim are_positions(sorted, keys, groups.size)
-  claim rounding.are_groups(sorted, keys.size)
-  claim every number, group in sorted {
-    picked(weights, group).sum() == sum_at(weights, groups[number])
-  }
-}
-
 proof fn table_scaling_is_close<L: Key + Ordered + Copy + Owned>(
   scaled: LabelTable<L>,
   source: LabelTable<L>,

@@ -2,10 +2,6 @@
 
 part of calltree
 
-spec fn are_keys(keys: [Size?], size: Int, count: Int) -> Bool {
-  keys.size == size and every key in keys { (key else -1) < count }
-}
-
 // The set has the paths that go through a node with the key.
 spec fn Tree.is_set_under(self, keys: [Size?], key: Int, set: [Bool]) -> Bool {
   keys.size == @size() and set.size == @size() and not set[root] and every at in 1..@size() {

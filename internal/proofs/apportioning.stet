@@ -2,19 +2,6 @@
 
 part of rounding
 
-spec fn is_largest_first(weights: [Int], order: [Int]) -> Bool {
-  order.size == weights.size
-    and is_permutation(order, range_list(0, weights.size))
-    and (every at in order { 0 <= at < weights.size })
-    and (every at in 0..weights.size { order.has(at) })
-    and every later in 0..order.size {
-      every earlier in 0..later {
-        (a, b) = (order[earlier], order[later])
-        weights[a] > weights[b] or (weights[a] == weights[b] and a < b)
-      }
-    }
-}
-
 spec fn is_division(fraction: Fraction, parts: [Int], floors: [Int], remainders: [Int]) -> Bool {
   parts.size == floors.size == remainders.size and every at in 0..parts.size {
     0 <= remainders[at] < fraction.denominator
