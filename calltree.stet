@@ -7,9 +7,9 @@ pub module
 
 must terminate
 
-part builder, calls, compare, label_table, recorder, reshape, scale_error, scale_table, scale_tree
-part tally, walk
-part proofs/calling, proofs/pruning, proofs/reshaping, proofs/sets, proofs/shares
+part builder, callers_and_callees, calls, compare, label_table, make_table, recorder, reshape
+part scale_error, scale_table, scale_tree, tally, walk
+part proofs/calling, proofs/pruning, proofs/reshaping, proofs/rows, proofs/sets, proofs/shares
 part proofs/table_scaling, proofs/tallying, proofs/tree_scaling, proofs/weights
 
 import ./internal/ancestors

@@ -34,8 +34,8 @@ pub fn LabelTable.scaled(self, numerator: Weight, denominator: Weight) -> LabelT
 
   (root_self_weight, self_weights) = @scaled_self_weights(fraction, fraction.round(grand_total))
   totals = @scaled_totals(fraction, self_weights)
-  (calls_to, caller_shares) = @scaled_caller_shares(fraction, totals)
-  (calls_from, callee_shares) = @scaled_callee_shares(fraction, self_weights, totals)
+  (caller_positions, caller_shares) = @scaled_caller_shares(fraction, totals)
+  (callee_positions, callee_shares) = @scaled_callee_shares(fraction, self_weights, totals)
   calls = @scaled_calls(fraction, caller_shares, callee_shares)
   scaled = LabelTable {
     labels: @labels,
@@ -43,8 +43,8 @@ pub fn LabelTable.scaled(self, numerator: Weight, denominator: Weight) -> LabelT
     totals,
     root_self_weight,
     calls,
-    calls_to,
-    calls_from,
+    caller_positions,
+    callee_positions,
   }
 
   prove scaled.is_scaling_of(self, fraction)
@@ -108,15 +108,16 @@ fn LabelTable.scaled_caller_shares(
   )
 
   shares = @calls.map(weighed => weighed.caller_share)
-  calls_to = each_sorted(@calls_to, @calls.map(weighed => weighed.call.caller else -1))
+  caller_positions =
+    each_sorted(@caller_positions, @calls.map(weighed => weighed.call.caller else -1))
   proof same_positions(
-    @calls_to,
-    calls_to,
+    @caller_positions,
+    caller_positions,
     @calls.map(weighed => some(weighed.call.callee)),
     shares,
   )
-  scaled = fraction.apportion_groups(shares, calls_to, totals)
-  (calls_to, scaled)
+  scaled = fraction.apportion_groups(shares, caller_positions, totals)
+  (caller_positions, scaled)
 }
 
 // Does the same for callees, which share what a row's self weight leaves of its total.
@@ -147,11 +148,16 @@ fn LabelTable.scaled_callee_shares(
   )
 
   shares = @calls.map(weighed => weighed.callee_share)
-  calls_from = each_sorted(@calls_from, @calls.map(weighed => Int(weighed.call.callee)))
-  proof same_positions(@calls_from, calls_from, @calls.map(weighed => weighed.call.caller), shares)
+  callee_positions = each_sorted(@callee_positions, @calls.map(weighed => Int(weighed.call.callee)))
+  proof same_positions(
+    @callee_positions,
+    callee_positions,
+    @calls.map(weighed => weighed.call.caller),
+    shares,
+  )
   rests = List<Weight>.filled_by(totals.size, row => totals[row] - self_weights[row])
-  scaled = fraction.apportion_groups(shares, calls_from, rests)
-  (calls_from, scaled)
+  scaled = fraction.apportion_groups(shares, callee_positions, rests)
+  (callee_positions, scaled)
 }
 
 fn LabelTable.scaled_calls(
@@ -225,14 +231,14 @@ spec fn LabelTable.is_scaling_of(self, source: LabelTable<L>, fraction: Fraction
     })
     and are_fair_by(
       fraction,
-      @calls_to,
+      @caller_positions,
       source.calls.map(weighed => weighed.call.caller else -1),
       source.calls.map(weighed => weighed.caller_share),
       @calls.map(weighed => weighed.caller_share),
     )
     and are_fair_by(
       fraction,
-      @calls_from,
+      @callee_positions,
       source.calls.map(weighed => Int(weighed.call.callee)),
       source.calls.map(weighed => weighed.callee_share),
       @calls.map(weighed => weighed.callee_share),

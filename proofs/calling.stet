@@ -1,4 +1,4 @@
-// Terms and lemmas for the proofs of calls.stet and label_table.stet.
+// Terms and lemmas for the proofs of calls.stet and make_table.stet.
 
 part of calltree
 

@@ -90,24 +90,28 @@ proof fn one_last_callee<L: Key + Ordered + Copy + Owned>(path: [L], label: L) {
 proof fn shares_split_total<L: Key + Ordered + Copy + Owned>(
   tree: Tree<L>,
   calls: [WeighedCall],
-  calls_to: [List<Size>],
-  calls_from: [List<Size>],
+  caller_positions: [List<Size>],
+  callee_positions: [List<Size>],
   row: Size,
 ) {
   spec labels = tree.shape.all_labels()
 
   require tree.has_calls(calls), row < labels.size
-  require are_positions(calls_to, calls.map(weighed => some(weighed.call.callee)), labels.size)
-  require are_positions(calls_from, calls.map(weighed => weighed.call.caller), labels.size)
+  require are_positions(
+    caller_positions,
+    calls.map(weighed => some(weighed.call.callee)),
+    labels.size,
+  )
+  require are_positions(callee_positions, calls.map(weighed => weighed.call.caller), labels.size)
 
   spec total = tree.weight_of_set(tree.paths_with(labels[row]))
-  claim picked(calls.map(weighed => weighed.caller_share), calls_to[row]).sum() == total
+  claim picked(calls.map(weighed => weighed.caller_share), caller_positions[row]).sum() == total
   claim tree.weight_of_set(tree.paths_ending_in(labels[row]))
-      + picked(calls.map(weighed => weighed.callee_share), calls_from[row]).sum()
+      + picked(calls.map(weighed => weighed.callee_share), callee_positions[row]).sum()
     == total
 
-  callers_split_total(tree, calls, calls_to[row].map(at => calls[at]), row)
-  callees_split_total(tree, calls, calls_from[row].map(at => calls[at]), row)
+  callers_split_total(tree, calls, caller_positions[row].map(at => calls[at]), row)
+  callees_split_total(tree, calls, callee_positions[row].map(at => calls[at]), row)
 }
 
 // `listed` has the calls to a row's label, out of `calls`, which are all of the tree's.

@@ -12,14 +12,14 @@ proof fn table_scaling_is_close<L: Key + Ordered + Copy + Owned>(
 
   each_share_is_close(
     fraction,
-    scaled.calls_to,
+    scaled.caller_positions,
     scaled.calls.map(weighed => some(weighed.call.callee)),
     source.calls.map(weighed => weighed.caller_share),
     scaled.calls.map(weighed => weighed.caller_share),
   )
   each_share_is_close(
     fraction,
-    scaled.calls_from,
+    scaled.callee_positions,
     scaled.calls.map(weighed => weighed.call.caller),
     source.calls.map(weighed => weighed.callee_share),
     scaled.calls.map(weighed => weighed.callee_share),
