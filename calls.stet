@@ -77,7 +77,7 @@ spec fn Tree.paths_leaving(self, caller: L?, callee: L) -> List<Bool> {
 // No call is listed twice, and each is between the rows that a table has.
 spec fn are_calls(calls: [WeighedCall], row_count: Int) -> Bool {
   calls.all_distinct(weighed => weighed.call) and every weighed in calls {
-    weighed.call.callee < row_count and (weighed.call.caller else -1) < row_count
+    weighed.call.callee < row_count and is_none_or_below(weighed.call.caller, row_count)
   }
 }
 

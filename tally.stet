@@ -58,7 +58,7 @@ fn starting_once(keys: [Size?], earlier: [Size]) -> List<Switch> {
 // sum is always the weight of some paths, and can't overflow.
 fn Tree.tally(self, count: Size, switches: [Switch], sets: PathSets) -> List<Weight> {
   proved require every each in switches {
-    (each.starts else -1) < count and (each.stops else -1) < count
+    is_none_or_below(each.starts, count) and is_none_or_below(each.stops, count)
   }
 
   proved require sets.size == count

@@ -1,7 +1,7 @@
 // Searches above every node at once.
 
 import ./paths { Shape, root }
-import ./positions { is_key }
+import ./positions { are_keys, is_key }
 
 // The nearest node, from this one up, that has the key, or else the root.
 pub spec fn nearest_from<L: Key + Ordered + Copy + Owned>(
@@ -41,8 +41,7 @@ pub fn nearest<L: Key + Ordered + Copy + Owned>(
   wanted: [Size?],
   count: Size,
 ) -> List<Size> {
-  require keys.size == shape.size(), wanted.size == shape.size()
-  require keys.all(key => (key else -1) < count), wanted.all(key => (key else -1) < count)
+  proved require are_keys(keys, shape.size(), count) and are_keys(wanted, shape.size(), count)
   claim never panics
   claim result.size == shape.size() and every node in result { node < shape.size() }
   claim every node in 1..shape.size() { is_found(shape, keys, wanted, result, node) }

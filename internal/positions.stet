@@ -51,8 +51,13 @@ pub proof fn sum_in_any_order(weights: [Int], positions: [Int]) {
 
 pub spec fn is_key(found: Size?, key: Int) -> Bool { found is some(number) and number == key }
 
+// None passes any bound, since it's never used as a position. It's the root's row, for one.
+pub spec fn is_none_or_below(key: Size?, count: Int) -> Bool {
+  if key is some(number) { number < count }
+}
+
 pub spec fn are_keys(keys: [Size?], size: Int, count: Int) -> Bool {
-  keys.size == size and every key in keys { (key else -1) < count }
+  keys.size == size and every key in keys { is_none_or_below(key, count) }
 }
 
 // For each key below `count`, lists where it is among `keys`.

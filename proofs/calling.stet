@@ -19,7 +19,8 @@ spec fn Tree.are_numbered(self, rows: [Size?], calls: [Call], numbers: [Size?]) 
     and are_keys(numbers, @size(), calls.size)
     and numbers[root] is none
     and (every call in calls {
-      call.callee < @shape.all_labels().size and (call.caller else -1) < @shape.all_labels().size
+      call.callee < @shape.all_labels().size
+        and is_none_or_below(call.caller, @shape.all_labels().size)
     })
     and (every at in 1..@size() { numbers[at] is not none })
     and every number, call in calls { @is_number_of(rows, numbers, number, call) }
@@ -39,7 +40,9 @@ proof fn ends_in_row<L: Key + Ordered + Copy + Owned>(
   row: Size?,
   at: Int,
 ) {
-  require tree.are_rows(rows), (row else -1) < tree.shape.all_labels().size, 0 <= at < tree.size()
+  require tree.are_rows(rows),
+    is_none_or_below(row, tree.shape.all_labels().size),
+    0 <= at < tree.size()
   claim (tree.path(at).last() == tree.label_in(row)) == (rows[at] == row)
 }
 
