@@ -47,10 +47,10 @@ pub fn LabelRow.callers(self) -> List<Caller<L>> {
 
   claim result.sum(entry => entry.share) == @total()
 
-  calls = @sorted_calls_to()
+  calls = @sorted_calls(:callers)
 
   // The calls are distinct and have one callee, so their callers are distinct.
-  prove calls.all_distinct(weighed => weighed.call.caller else -1)
+  prove calls.all_distinct(weighed => weighed.tie_rank(:callers))
   calls.map(weighed => Caller<L> {
     label: if weighed.call.caller is some(row) { @table.labels[row] } else { none },
     total: weighed.total,
@@ -81,7 +81,7 @@ pub fn LabelRow.callees(self) -> List<Callee<L>> {
 
   claim @self_weight() + result.sum(entry => entry.share) == @total()
 
-  calls = @sorted_calls_from()
+  calls = @sorted_calls(:callees)
 
   // The calls are distinct and have one caller, so their callees are distinct.
   prove calls.all_distinct(weighed => weighed.call.callee)
@@ -110,39 +110,25 @@ spec fn LabelTable.is_callee(self, entry: Callee<L>, weighed: WeighedCall) -> Bo
     and entry.label == @labels[weighed.call.callee]
 }
 
-// These return the calls that `callers` and `callees` show, in order.
-fn LabelRow.sorted_calls_to(self) -> List<WeighedCall> {
-  claim every weighed in result { @table.calls.has(weighed) and weighed.call.callee == @at }
-  claim every weighed in @table.calls {
-    if weighed.call.callee == @at { result.has(weighed) }
+// Returns the calls that `callers` or `callees` shows, in order.
+fn LabelRow.sorted_calls(self, side: Side) -> List<WeighedCall> {
+  claim every at, weighed in result {
+    @table.calls.has(weighed) and listing_rows(result, side)[at] == @at
+  }
+
+  claim every at, weighed in @table.calls {
+    if listing_rows(@table.calls, side)[at] == @at { result.has(weighed) }
   }
 
   claim result.all_distinct(weighed => weighed.call)
-  claim result.sum(weighed => weighed.caller_share) == @total()
+  claim shares_on(result, side).sum()
+    == @total() - if side is :callees { @self_weight() } else { 0 }
   claim every at in 1..result.size {
-    (a, b) = (result[at - 1], result[at])
-    a.total > b.total or (a.total == b.total and (a.call.caller else -1) <= (b.call.caller else -1))
+    (a, b, ranks) = (result[at - 1], result[at], tie_ranks(result, side))
+    a.total > b.total or (a.total == b.total and ranks[at - 1] <= ranks[at])
   }
 
-  var calls = @table.caller_positions[@at].map(at => @table.calls[at])
-  calls.sort_by(weighed => (-weighed.total, weighed.call.caller else -1))
-  calls
-}
-
-fn LabelRow.sorted_calls_from(self) -> List<WeighedCall> {
-  claim every weighed in result { @table.calls.has(weighed) and weighed.call.caller == @at }
-  claim every weighed in @table.calls {
-    if weighed.call.caller == @at { result.has(weighed) }
-  }
-
-  claim result.all_distinct(weighed => weighed.call)
-  claim @self_weight() + result.sum(weighed => weighed.callee_share) == @total()
-  claim every at in 1..result.size {
-    (a, b) = (result[at - 1], result[at])
-    a.total > b.total or (a.total == b.total and a.call.callee <= b.call.callee)
-  }
-
-  var calls = @table.callee_positions[@at].map(at => @table.calls[at])
-  calls.sort_by(weighed => (-weighed.total, weighed.call.callee))
+  var calls = @table.positions_on(side)[@at].map(at => @table.calls[at])
+  calls.sort_by(weighed => (-weighed.total, weighed.tie_rank(side)))
   calls
 }

@@ -8,7 +8,7 @@ pub module
 must terminate
 
 part builder, callers_and_callees, calls, compare, label_table, make_table, recorder, reshape
-part scale_error, scale_table, scale_tree, tally, walk
+part scale_error, scale_table, scale_tree, sides, tally, walk
 part proofs/calling, proofs/pruning, proofs/reshaping, proofs/rows, proofs/sets, proofs/shares
 part proofs/table_scaling, proofs/tallying, proofs/tree_scaling, proofs/weights
 

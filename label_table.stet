@@ -22,20 +22,21 @@ pub type LabelTable<L: Key + Ordered + Copy + Owned> {
   claim @root_self_weight + @self_weights.sum() <= Int.max_value()
   claim are_calls(@calls, @labels.size)
   claim every weighed in @calls { weighed.total <= @root_self_weight + @self_weights.sum() }
-  claim are_positions(
-    @caller_positions,
-    @calls.map(weighed => some(weighed.call.callee)),
-    @labels.size,
-  )
-  claim are_positions(@callee_positions, @calls.map(weighed => weighed.call.caller), @labels.size)
+  claim are_positions(@caller_positions, listing_rows(@calls, :callers), @labels.size)
+  claim are_positions(@callee_positions, listing_rows(@calls, :callees), @labels.size)
   claim every row, total in @totals {
-    total == picked(@calls.map(weighed => weighed.caller_share), @caller_positions[row]).sum()
-      and total
-        == @self_weights[row]
-          + picked(@calls.map(weighed => weighed.callee_share), @callee_positions[row]).sum()
+    total == sum_of_shares(@calls, :callers, @caller_positions[row])
+      and total == @self_weights[row] + sum_of_shares(@calls, :callees, @callee_positions[row])
   }
 
 spec fn LabelTable.grand_total(self) -> Int { @root_self_weight + @self_weights.sum() }
+
+fn LabelTable.positions_on(self, side: Side) -> [List<Size>] {
+  match side {
+    :callers => @caller_positions
+    :callees => @callee_positions
+  }
+}
 
 // The order of a table's rows. The last two put the largest first, and ties go by label.
 pub type RowOrder = by_label | by_total | by_self_weight

@@ -24,13 +24,12 @@ pub fn Tree.label_table(self) -> LabelTable<L> {
   }
 
   calls = @weighed_calls(rows)
-  caller_positions = positions_by(calls.map(weighed => some(weighed.call.callee)), labels.size)
-  callee_positions = positions_by(calls.map(weighed => weighed.call.caller), labels.size)
+  caller_positions = list_by_row(calls, :callers, labels.size)
+  callee_positions = list_by_row(calls, :callees, labels.size)
   prove every row, set in sets {
-    picked(calls.map(weighed => weighed.caller_share), caller_positions[row]).sum()
-        == @weight_of_set(set)
+    sum_of_shares(calls, :callers, caller_positions[row]) == @weight_of_set(set)
       and @weight_of_set(@paths_ending_in(labels[row]))
-          + picked(calls.map(weighed => weighed.callee_share), callee_positions[row]).sum()
+          + sum_of_shares(calls, :callees, callee_positions[row])
         == @weight_of_set(set)
   } by {
     shares_split_total(self, calls, caller_positions, callee_positions, row)
@@ -52,6 +51,13 @@ fn Tree.row_numbers(self) -> List<Size?> {
   claim @are_rows(result)
 
   List<Size?>.filled_by(@size(), at => if at == root { none } else { @shape.label_number(at) })
+}
+
+// Returns, for each row, where the calls that it lists on this side are.
+fn list_by_row(calls: [WeighedCall], side: Side, row_count: Size) -> List<List<Size>> {
+  claim are_positions(result, listing_rows(calls, side), row_count)
+
+  positions_by(calls.map(weighed => weighed.listing_row(side)), row_count)
 }
 
 // The table has the tree's labels and calls, and each of its numbers is the weight of some paths.

@@ -97,17 +97,13 @@ proof fn shares_split_total<L: Key + Ordered + Copy + Owned>(
   spec labels = tree.shape.all_labels()
 
   require tree.has_calls(calls), row < labels.size
-  require are_positions(
-    caller_positions,
-    calls.map(weighed => some(weighed.call.callee)),
-    labels.size,
-  )
-  require are_positions(callee_positions, calls.map(weighed => weighed.call.caller), labels.size)
+  require are_positions(caller_positions, listing_rows(calls, :callers), labels.size)
+  require are_positions(callee_positions, listing_rows(calls, :callees), labels.size)
 
   spec total = tree.weight_of_set(tree.paths_with(labels[row]))
-  claim picked(calls.map(weighed => weighed.caller_share), caller_positions[row]).sum() == total
+  claim sum_of_shares(calls, :callers, caller_positions[row]) == total
   claim tree.weight_of_set(tree.paths_ending_in(labels[row]))
-      + picked(calls.map(weighed => weighed.callee_share), callee_positions[row]).sum()
+      + sum_of_shares(calls, :callees, callee_positions[row])
     == total
 
   callers_split_total(tree, calls, caller_positions[row].map(at => calls[at]), row)
@@ -130,7 +126,7 @@ proof fn callers_split_total<L: Key + Ordered + Copy + Owned>(
   }
 
   spec label = tree.shape.all_labels()[row]
-  claim listed.sum(weighed => weighed.caller_share) == tree.weight_of_set(tree.paths_with(label))
+  claim shares_on(listed, :callers).sum() == tree.weight_of_set(tree.paths_with(label))
 
   callers = listed.map(weighed => tree.label_in(weighed.call.caller))
   prove every caller: L? {
@@ -139,7 +135,7 @@ proof fn callers_split_total<L: Key + Ordered + Copy + Owned>(
     calls_of_paths(tree, calls, caller, label)
   }
 
-  entering_adds_up(tree, label, callers, listed.map(weighed => weighed.caller_share))
+  entering_adds_up(tree, label, callers, shares_on(listed, :callers))
 }
 
 proof fn entering_adds_up<L: Key + Ordered + Copy + Owned>(
@@ -195,8 +191,7 @@ proof fn callees_split_total<L: Key + Ordered + Copy + Owned>(
   }
 
   spec label = tree.shape.all_labels()[row]
-  claim tree.weight_of_set(tree.paths_ending_in(label))
-      + listed.sum(weighed => weighed.callee_share)
+  claim tree.weight_of_set(tree.paths_ending_in(label)) + shares_on(listed, :callees).sum()
     == tree.weight_of_set(tree.paths_with(label))
 
   callees = listed.map(weighed => tree.shape.all_labels()[weighed.call.callee])
@@ -206,7 +201,7 @@ proof fn callees_split_total<L: Key + Ordered + Copy + Owned>(
     calls_of_paths(tree, calls, label, callee)
   }
 
-  leaving_adds_up(tree, label, callees, listed.map(weighed => weighed.callee_share))
+  leaving_adds_up(tree, label, callees, shares_on(listed, :callees))
 }
 
 proof fn leaving_adds_up<L: Key + Ordered + Copy + Owned>(

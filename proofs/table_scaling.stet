@@ -13,16 +13,16 @@ proof fn table_scaling_is_close<L: Key + Ordered + Copy + Owned>(
   each_share_is_close(
     fraction,
     scaled.caller_positions,
-    scaled.calls.map(weighed => some(weighed.call.callee)),
-    source.calls.map(weighed => weighed.caller_share),
-    scaled.calls.map(weighed => weighed.caller_share),
+    listing_rows(scaled.calls, :callers),
+    shares_on(source.calls, :callers),
+    shares_on(scaled.calls, :callers),
   )
   each_share_is_close(
     fraction,
     scaled.callee_positions,
-    scaled.calls.map(weighed => weighed.call.caller),
-    source.calls.map(weighed => weighed.callee_share),
-    scaled.calls.map(weighed => weighed.callee_share),
+    listing_rows(scaled.calls, :callees),
+    shares_on(source.calls, :callees),
+    shares_on(scaled.calls, :callees),
   )
 }
 
