@@ -16,8 +16,8 @@ import ./internal/ancestors
 import ./internal/loops
 import ./internal/paths { PathTable, Shape, root }
 import ./internal/positions {
-  are_keys, are_positions, each_sorted, is_key, is_none_or_below, is_rising, largest_first, picked,
-  positions_by, same_positions, sum_in_any_order,
+  are_groups, are_keys, are_positions, each_sorted, is_key, is_none_or_below, is_rising,
+  largest_first, picked, positions_by, same_positions, sum_in_any_order,
 }
 import ./internal/rounding { Fraction }
 

@@ -34,8 +34,13 @@ pub fn LabelTable.scaled(self, numerator: Weight, denominator: Weight) -> LabelT
 
   (root_self_weight, self_weights) = @scaled_self_weights(fraction, fraction.round(grand_total))
   totals = @scaled_totals(fraction, self_weights)
-  (caller_positions, caller_shares) = @scaled_caller_shares(fraction, totals)
-  (callee_positions, callee_shares) = @scaled_callee_shares(fraction, self_weights, totals)
+  caller_positions = @positions_in_tie_order(:callers)
+  caller_shares = @scaled_shares(fraction, :callers, caller_positions, totals)
+
+  // A row's callees share what its self weight leaves of its total.
+  rests = List<Weight>.filled_by(totals.size, row => totals[row] - self_weights[row])
+  callee_positions = @positions_in_tie_order(:callees)
+  callee_shares = @scaled_shares(fraction, :callees, callee_positions, rests)
   calls = @scaled_calls(fraction, caller_shares, callee_shares)
   scaled = LabelTable {
     labels: @labels,
@@ -86,78 +91,48 @@ fn LabelTable.scaled_totals(self, fraction: Fraction, self_weights: [Weight]) ->
   })
 }
 
-// Returns each row's calls in the order of their callers, and each call's share. The table has them
-// in the order that its tree did, which mustn't decide a tie.
-fn LabelTable.scaled_caller_shares(
-  self,
-  fraction: Fraction,
-  totals: [Weight],
-) -> (List<List<Size>>, List<Weight>) {
-  proved require totals.size == @labels.size
-    and every row, total in totals { fraction.is_close(@totals[row], total) }
+// Sorts each row's calls on one side by their tie ranks. A tree's own table has them in the order
+// that the tree did, which mustn't decide a tie.
+fn LabelTable.positions_in_tie_order(self, side: Side) -> List<List<Size>> {
   claim never panics
-  claim result.1.size == @calls.size
-    and are_positions(result.0, @calls.map(weighed => some(weighed.call.callee)), @labels.size)
-  claim every row, total in totals { total == picked(result.1, result.0[row]).sum() }
-  claim are_fair_by(
-    fraction,
-    result.0,
-    @calls.map(weighed => weighed.call.caller else -1),
-    @calls.map(weighed => weighed.caller_share),
-    result.1,
-  )
+  claim are_positions(result, listing_rows(@calls, side), @labels.size)
+    and are_groups(result, @calls.size)
+  claim every row, listed in result {
+    is_rising(picked(tie_ranks(@calls, side), listed))
+      and sum_of_shares(@calls, side, listed)
+        == sum_of_shares(@calls, side, @positions_on(side)[row])
+  }
 
-  shares = @calls.map(weighed => weighed.caller_share)
-  caller_positions =
-    each_sorted(@caller_positions, @calls.map(weighed => weighed.call.caller else -1))
+  sorted = each_sorted(@positions_on(side), @calls.map(weighed => weighed.tie_rank(side)))
   proof same_positions(
-    @caller_positions,
-    caller_positions,
-    @calls.map(weighed => some(weighed.call.callee)),
-    shares,
+    @positions_on(side),
+    sorted,
+    listing_rows(@calls, side),
+    shares_on(@calls, side),
   )
-  scaled = fraction.apportion_groups(shares, caller_positions, totals)
-  (caller_positions, scaled)
+  sorted
 }
 
-// Does the same for callees, which share what a row's self weight leaves of its total.
-fn LabelTable.scaled_callee_shares(
+// Returns each call's scaled share on one side. The calls that a row lists share its item of
+// `sums`.
+fn LabelTable.scaled_shares(
   self,
   fraction: Fraction,
-  self_weights: [Weight],
-  totals: [Weight],
-) -> (List<List<Size>>, List<Weight>) {
-  proved require self_weights.size == totals.size == @labels.size
-  proved require every row, total in totals {
-    fraction.is_total_around(@totals[row], @self_weights[row], self_weights[row], total)
+  side: Side,
+  lists: [List<Size>],
+  sums: [Weight],
+) -> List<Weight> {
+  proved require are_groups(lists, @calls.size) and sums.size == lists.size
+  proved require every row, listed in lists {
+    is_rising(picked(tie_ranks(@calls, side), listed))
+      and fraction.is_close(sum_of_shares(@calls, side, listed), sums[row])
   }
 
   claim never panics
-  claim result.1.size == @calls.size
-    and are_positions(result.0, @calls.map(weighed => weighed.call.caller), @labels.size)
-  claim every row, total in totals {
-    total == self_weights[row] + picked(result.1, result.0[row]).sum()
-  }
+  claim result.size == @calls.size and are_fair_shares(fraction, @calls, side, lists, result)
+  claim every row, listed in lists { picked(result, listed).sum() == sums[row] }
 
-  claim are_fair_by(
-    fraction,
-    result.0,
-    @calls.map(weighed => Int(weighed.call.callee)),
-    @calls.map(weighed => weighed.callee_share),
-    result.1,
-  )
-
-  shares = @calls.map(weighed => weighed.callee_share)
-  callee_positions = each_sorted(@callee_positions, @calls.map(weighed => Int(weighed.call.callee)))
-  proof same_positions(
-    @callee_positions,
-    callee_positions,
-    @calls.map(weighed => weighed.call.caller),
-    shares,
-  )
-  rests = List<Weight>.filled_by(totals.size, row => totals[row] - self_weights[row])
-  scaled = fraction.apportion_groups(shares, callee_positions, rests)
-  (callee_positions, scaled)
+  fraction.apportion_groups(@calls.map(weighed => weighed.share(side)), lists, sums)
 }
 
 fn LabelTable.scaled_calls(
@@ -173,8 +148,8 @@ fn LabelTable.scaled_calls(
     weighed.call == @calls[at].call and fraction.is_nearest(@calls[at].total, weighed.total)
   }
 
-  claim result.map(weighed => weighed.caller_share) == caller_shares
-  claim result.map(weighed => weighed.callee_share) == callee_shares
+  claim shares_on(result, :callers) == caller_shares
+  claim shares_on(result, :callees) == callee_shares
 
   prove every weighed in @calls { fraction.fits(weighed.total) } by {
     mul_monotonic(weighed.total, @grand_total(), fraction.numerator)
@@ -229,31 +204,32 @@ spec fn LabelTable.is_scaling_of(self, source: LabelTable<L>, fraction: Fraction
       weighed.call == source.calls[at].call
         and fraction.is_nearest(source.calls[at].total, weighed.total)
     })
-    and are_fair_by(
+    and are_fair_shares(
       fraction,
+      source.calls,
+      :callers,
       @caller_positions,
-      source.calls.map(weighed => weighed.call.caller else -1),
-      source.calls.map(weighed => weighed.caller_share),
-      @calls.map(weighed => weighed.caller_share),
+      shares_on(@calls, :callers),
     )
-    and are_fair_by(
+    and are_fair_shares(
       fraction,
+      source.calls,
+      :callees,
       @callee_positions,
-      source.calls.map(weighed => Int(weighed.call.callee)),
-      source.calls.map(weighed => weighed.callee_share),
-      @calls.map(weighed => weighed.callee_share),
+      shares_on(@calls, :callees),
     )
 }
 
-// Each group's shares are fair, with ties in the order of their keys.
-spec fn are_fair_by(
+// Each row's calls are listed by their tie ranks, and their shares are scaled fairly in that order.
+spec fn are_fair_shares(
   fraction: Fraction,
-  groups: [List<Size>],
-  keys: [Int],
-  parts: [Int],
-  shares: [Int],
+  calls: [WeighedCall],
+  side: Side,
+  lists: [List<Size>],
+  scaled: [Int],
 ) -> Bool {
-  every group in groups {
-    is_rising(picked(keys, group)) and fraction.is_fair(picked(parts, group), picked(shares, group))
+  every listed in lists {
+    is_rising(picked(tie_ranks(calls, side), listed))
+      and fraction.is_fair(picked(shares_on(calls, side), listed), picked(scaled, listed))
   }
 }

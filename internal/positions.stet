@@ -94,22 +94,22 @@ pub spec fn are_groups(groups: [List<Size>], count: Int) -> Bool {
   }
 }
 
-// Sorts each list of positions by the keys that are at those positions.
-pub fn each_sorted(groups: [List<Size>], keys: [Int]) -> List<List<Size>> {
+// Sorts each list of positions by the ranks that are at those positions.
+pub fn each_sorted(groups: [List<Size>], ranks: [Int]) -> List<List<Size>> {
   proved require every group in groups {
-    every at in group { at < keys.size }
+    every at in group { at < ranks.size }
   }
 
   claim never panics
   claim result.size == groups.size and every number, group in result {
-    is_permutation(group, groups[number]) and is_rising(picked(keys, group))
+    is_permutation(group, groups[number]) and is_rising(picked(ranks, group))
   }
 
-  groups.map(group => group.sorted_by(at => keys[at]))
+  groups.map(group => group.sorted_by(at => ranks[at]))
 }
 
-pub spec fn is_rising(keys: [Int]) -> Bool {
-  every at in 1..keys.size { keys[at - 1] <= keys[at] }
+pub spec fn is_rising(ranks: [Int]) -> Bool {
+  every at in 1..ranks.size { ranks[at - 1] <= ranks[at] }
 }
 
 // Putting each key's positions in another order changes nothing else about them.
