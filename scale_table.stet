@@ -113,8 +113,8 @@ fn LabelTable.positions_in_tie_order(self, side: Side) -> List<List<Size>> {
   sorted
 }
 
-// Returns each call's scaled share on one side. The calls that a row lists share its item of
-// `sums`.
+// Returns each call's scaled share on one side. For each row, `lists` has its calls, and `sums` has
+// what their shares must add up to.
 fn LabelTable.scaled_shares(
   self,
   fraction: Fraction,
