@@ -24,7 +24,6 @@
 - A path or a span with no weight still gets its nodes, and they count in `==`. A comparison of
   trees lists them, as it does unchanged paths, and tells them from missing ones.
 - Events may share a time, and times may be negative.
-- Pruning keeps a node whose total equals the threshold.
 - In an inverted tree, the root keeps its self weight, and a label that only leads to others isn't
   at the top level.
 - A focus's `left_out` keeps the nodes that led to the label, even if they now have no weight.
